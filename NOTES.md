@@ -1,0 +1,15 @@
+# Notes
+
+## Open questions
+- Must a raising step make the result strictly larger? The spec's own example is "shouldn't worsen it", so a tie passes, for lowering too.
+- Raise, scale by -1, then lower does have a direction on paper. The spec says that a chain which mixes raising and lowering makes no claim, so this one makes none.
+- The spec doesn't mention rounding. Outputs are compared exactly unless the user gives a tolerance, which says how far each output may be from the right answer.
+- The spec doesn't say whether a transformation that never applied spoils a run. It does here: the run is incomplete, and not passed.
+
+## Rules that must always hold
+1. A function that obeys my relations is never blamed, however they're chained.
+2. If a chain that was run breaks what it promised, I'm told.
+3. A chain that mixes a raising step with a lowering step makes no claim about its two ends.
+4. A transformation that leaves the input unchanged never counts as a pass, and I'm told of each one that never applied.
+5. The part of a chain that I'm shown has no shorter failing part inside it.
+6. Each failure shows both inputs, both outputs and the steps between them, as they really were.

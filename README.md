@@ -1,0 +1,3 @@
+# metamorphic
+
+Checks how a function's output responds when its input is transformed. SPEC.md has the brief.
