@@ -3,6 +3,11 @@
 
 pub module
 
+import ./amount
 import ./ratio
 
+pub type Amount = amount.Amount
+pub type Margin = amount.Margin
+pub trait Measured = amount.Measured
+pub type Tolerance = amount.Tolerance
 pub type Ratio = ratio.Ratio
