@@ -4,10 +4,14 @@
 pub module
 
 import ./amount
+import ./promise
 import ./ratio
 
 pub type Amount = amount.Amount
 pub type Margin = amount.Margin
 pub trait Measured = amount.Measured
 pub type Tolerance = amount.Tolerance
+pub type Bound = promise.Bound
+pub type Effect = promise.Effect
+pub type Promise = promise.Promise
 pub type Ratio = ratio.Ratio

@@ -1,0 +1,79 @@
+// What one step does to the output, and what follows for the two ends of a chain of steps.
+import ./amount { Span }
+import ./ratio { Ratio }
+
+// A tie is allowed: a step that `raises` never lowers the output, and one that `lowers` never
+// raises it.
+pub type Effect = keeps | raises | lowers | scales(Ratio)
+
+Effect is Shown {
+  fn text(self) -> Text {
+    match self {
+      :keeps => "keeps"
+      :raises => "raises"
+      :lowers => "lowers"
+      :scales(factor) => "scales by {factor}"
+    }
+  }
+}
+
+pub table Bound | words: Str {
+  exactly       | "exactly"
+  at_least      | "at least"
+  at_most       | "at most"
+}
+
+// A chain's last output has to be exactly, at least or at most `factor` times its first.
+pub type Promise {
+  pub readonly bound: Bound,
+  pub readonly factor: Ratio,
+  has_raising: Bool,
+  has_lowering: Bool,
+}
+
+Promise is Shown {
+  fn text(self) -> Text {
+    times = if @factor == Ratio(1) { "" } else { "{@factor} times " }
+    "{@bound.words} {times}what it was"
+  }
+}
+
+// Returns what a chain with these effects has to do, or none if it makes no claim about its ends.
+pub fn Promise.of(effects: [Effect]) -> Promise? {
+  var promise = Promise.of_no_steps()
+  for effect in reverse effects { promise = try promise.preceded_by(effect) }
+  promise
+}
+
+internal fn Promise.of_no_steps() -> Promise {
+  Promise { bound: :exactly, factor: Ratio(1), has_raising: false, has_lowering: false }
+}
+
+// Returns the promise of this chain with one more step at its start. If that's none, it's none for
+// any longer chain too.
+internal fn Promise.preceded_by(self, effect: Effect) -> Promise? {
+  match effect {
+    :keeps => self
+    :scales(factor) => Promise { ..self, factor: factor.mul(@factor) }
+    :raises if @has_lowering => none
+    :lowers if @has_raising => none
+    :raises => Promise { ..self, bound: try @bound_after(is_rise: true), has_raising: true }
+    :lowers => Promise { ..self, bound: try @bound_after(is_rise: false), has_lowering: true }
+  }
+}
+
+// A rise or a fall at the start is scaled by the rest of the chain, so a negative factor turns it
+// around and zero wipes it out. Returns none if it then pulls against a later step.
+fn Promise.bound_after(self, is_rise: Bool) -> Bound? {
+  if @factor.is_zero() { return @bound }
+  pull: Bound = if is_rise != @factor.is_negative() { :at_least } else { :at_most }
+  if @bound == :exactly or @bound == pull { pull } else { none }
+}
+
+// Whether some pair of right answers within these spans would keep the promise.
+internal fn Promise.allows(self, before: Span, after: Span) -> Bool {
+  expected = before.scaled(@factor)
+  is_high_enough = @bound == :at_most or expected.low.is_at_most(after.high)
+  is_low_enough = @bound == :at_least or after.low.is_at_most(expected.high)
+  is_high_enough and is_low_enough
+}
