@@ -1,4 +1,5 @@
 // The number that an output stands for, and the range that its right answer may lie in.
+import ./model { at_most, exact, times }
 import ./ratio { Ratio }
 
 // Infinity suits an output such as "there's no route". An undefined amount, like a NaN, compares
@@ -67,6 +68,8 @@ every Decimal is Measured {
 }
 
 internal fn Amount.is_at_most(self, other: Amount) -> Bool {
+  claim result == at_most(exact(self), exact(other))
+
   match (self, other) {
     (:undefined, _) | (_, :undefined) => false
     (:minus_infinity, _) | (_, :infinity) => true
@@ -77,6 +80,8 @@ internal fn Amount.is_at_most(self, other: Amount) -> Bool {
 
 // Zero times infinity is zero here, since a step that scales by zero says that nothing is left.
 internal fn Amount.scaled(self, factor: Ratio) -> Amount {
+  claim exact(result) == times(exact(self), factor.exact())
+
   match self {
     :undefined => :undefined
     :finite(value) => :finite(value.mul(factor))

@@ -1,5 +1,6 @@
 // What one step does to the output, and what follows for the two ends of a chain of steps.
 import ./amount { Span }
+import ./model { factor_of, fits, is_mixed, makes_claim, no_claim_spreads, pulls }
 import ./ratio { Ratio }
 
 // A tie is allowed: a step that `raises` never lowers the output, and one that `lowers` never
@@ -40,8 +41,17 @@ Promise is Shown {
 
 // Returns what a chain with these effects has to do, or none if it makes no claim about its ends.
 pub fn Promise.of(effects: [Effect]) -> Promise? {
+  claim if is_mixed(effects) { result is none }
+  claim if result is some(promise) { promise.describes(effects) } else { not makes_claim(effects) }
+
   var promise = Promise.of_no_steps()
-  for effect in reverse effects { promise = try promise.preceded_by(effect) }
+  for at, effect in reverse effects {
+    invariant promise.describes(effects[at..])
+
+    proof no_claim_spreads(effects, at)
+    promise = try promise.preceded_by(effect)
+  }
+
   promise
 }
 
@@ -51,7 +61,7 @@ internal fn Promise.of_no_steps() -> Promise {
 
 // Returns the promise of this chain with one more step at its start. If that's none, it's none for
 // any longer chain too.
-internal fn Promise.preceded_by(self, effect: Effect) -> Promise? {
+internal fn Promise.preceded_by(take self, effect: Effect) -> Promise? {
   match effect {
     :keeps => self
     :scales(factor) => Promise { ..self, factor: factor.mul(@factor) }
@@ -72,8 +82,22 @@ fn Promise.bound_after(self, is_rise: Bool) -> Bound? {
 
 // Whether some pair of right answers within these spans would keep the promise.
 internal fn Promise.allows(self, before: Span, after: Span) -> Bool {
+  claim every effects: [Effect] {
+    if @describes(effects) { result == fits(effects, before, after) }
+  }
+
   expected = before.scaled(@factor)
   is_high_enough = @bound == :at_most or expected.low.is_at_most(after.high)
   is_low_enough = @bound == :at_least or after.low.is_at_most(expected.high)
   is_high_enough and is_low_enough
+}
+
+// Whether this is the promise that a chain with these effects makes.
+internal spec fn Promise.describes(self, effects: [Effect]) -> Bool {
+  makes_claim(effects)
+    and @factor.exact() == factor_of(effects)
+    and (@bound == :at_least) == pulls(effects, 1)
+    and (@bound == :at_most) == pulls(effects, -1)
+    and @has_raising == effects.any(effect => effect is :raises)
+    and @has_lowering == effects.any(effect => effect is :lowers)
 }

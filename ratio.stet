@@ -1,6 +1,7 @@
 // Exact fractions of any size. Every integer, Decimal and finite float is one, so comparing outputs
 // and multiplying a chain's factors never rounds or overflows.
 import big { Integer }
+import ./model { Fraction }
 
 // A fraction isn't kept in lowest terms, so `==` compares values and not fields.
 pub type Ratio { top: Integer, bottom: Integer }
@@ -27,6 +28,10 @@ pub fn Ratio.new(top: i128, bottom: Int = 1) -> Ratio {
   require bottom > 0
 
   Ratio { top: Integer.from_i128(top), bottom: Integer.from_int(bottom) }
+}
+
+internal spec fn Ratio.exact(self) -> Fraction {
+  Fraction { top: @top.value(), bottom: @bottom.value() }
 }
 
 // Returns the float's exact value.
