@@ -1,0 +1,124 @@
+// Laws that say the model is right, in terms of what the user said about each single step. This
+// file is only here for its proofs, and users can't import it.
+import ./amount { Amount, Span }
+import ./model { Fraction, at_most, exact, factor_of, is_broken, is_defined, pulls, times }
+import ./promise { Effect }
+
+// What each effect means for one step.
+spec fn obeys(effect: Effect, before: Fraction, after: Fraction) -> Bool {
+  match effect {
+    :keeps => is_same(before, after)
+    :raises => at_most(before, after)
+    :lowers => at_most(after, before)
+    :scales(factor) => is_same(times(before, factor.exact()), after)
+  }
+}
+
+spec fn is_same(a: Fraction, b: Fraction) -> Bool { at_most(a, b) and at_most(b, a) }
+
+// There's one answer for the chain's first input, and one for after each step.
+spec fn obeys_every_step(effects: [Effect], answers: [Amount]) -> Bool {
+  answers.size == effects.size + 1
+    and every i in 0..effects.size { obeys(effects[i], exact(answers[i]), exact(answers[i + 1])) }
+}
+
+spec fn is_within(answer: Amount, span: Span) -> Bool {
+  at_most(exact(span.low), exact(answer)) and at_most(exact(answer), exact(span.high))
+}
+
+// If the right answers obey each step, and the outputs are within the tolerance of them, then the
+// chain isn't broken.
+pub proof fn right_answers_are_never_blamed(
+  effects: [Effect],
+  answers: [Amount],
+  before: Span,
+  after: Span,
+) {
+  require obeys_every_step(effects, answers)
+  require is_within(answers[0], before), is_within(answers[effects.size], after)
+
+  claim not is_broken(effects, before, after)
+
+  steps_add_up(effects, answers)
+  factor = factor_of(effects)
+  first = exact(answers[0])
+  last = exact(answers[effects.size])
+  scaling_keeps_order(exact(before.low), first, factor)
+  scaling_keeps_order(first, exact(before.high), factor)
+  least = times(exact(if factor.top < 0 { before.high } else { before.low }), factor)
+  most = times(exact(if factor.top < 0 { before.low } else { before.high }), factor)
+  order_is_transitive(least, times(first, factor), last)
+  order_is_transitive(least, last, exact(after.high))
+  order_is_transitive(last, times(first, factor), most)
+  order_is_transitive(exact(after.low), last, most)
+}
+
+// With no tolerance, a step that doesn't do what the user said is always broken.
+pub proof fn a_wrong_step_is_never_excused(effect: Effect, before: Span, after: Span) {
+  require identical(before.low, before.high), identical(after.low, after.high)
+
+  claim is_broken([effect], before, after) == not obeys(effect, exact(before.low), exact(after.low))
+}
+
+// Whether `last` is on the right side of `first` times the chain's factor.
+spec fn ends_agree(effects: [Effect], first: Fraction, last: Fraction) -> Bool {
+  expected = times(first, factor_of(effects))
+  (pulls(effects, -1) or at_most(expected, last)) and (pulls(effects, 1) or at_most(last, expected))
+}
+
+proof fn steps_add_up(effects: [Effect], answers: [Amount]) {
+  require obeys_every_step(effects, answers), is_defined(exact(answers[0]))
+
+  claim ends_agree(effects, exact(answers[0]), exact(answers[effects.size]))
+
+  if effects.size > 0 {
+    prove obeys(effects[0], exact(answers[0]), exact(answers[1]))
+    steps_add_up(effects[1..], answers[1..])
+    one_more_step(effects, exact(answers[0]), exact(answers[1]), exact(answers[effects.size]))
+  }
+}
+
+proof fn one_more_step(effects: [Effect], first: Fraction, second: Fraction, last: Fraction) {
+  require effects.size > 0, obeys(effects[0], first, second), ends_agree(effects[1..], second, last)
+
+  claim ends_agree(effects, first, last)
+
+  rest = factor_of(effects[1..])
+  stepped = if effects[0] is :scales(factor) { times(first, factor.exact()) } else { first }
+  scaling_keeps_order(stepped, second, rest)
+  scaling_keeps_order(second, stepped, rest)
+  order_is_transitive(times(stepped, rest), times(second, rest), last)
+  order_is_transitive(last, times(second, rest), times(stepped, rest))
+  if effects[0] is :scales(factor) {
+    scaling_twice(first, factor.exact(), rest)
+    order_is_transitive(times(first, factor_of(effects)), times(stepped, rest), last)
+    order_is_transitive(last, times(stepped, rest), times(first, factor_of(effects)))
+  }
+}
+
+proof fn order_is_transitive(a: Fraction, b: Fraction, c: Fraction) {
+  claim if at_most(a, b) and at_most(b, c) { at_most(a, c) }
+
+  if a.bottom > 0 and b.bottom > 0 and c.bottom > 0 and at_most(a, b) and at_most(b, c) {
+    mul_monotonic(a.top * b.bottom, b.top * a.bottom, c.bottom)
+    mul_monotonic(b.top * c.bottom, c.top * b.bottom, a.bottom)
+    prove (a.top * c.bottom) * b.bottom <= (c.top * a.bottom) * b.bottom
+  }
+}
+
+proof fn scaling_keeps_order(a: Fraction, b: Fraction, factor: Fraction) {
+  require factor.bottom > 0
+
+  claim if at_most(a, b) and factor.top >= 0 { at_most(times(a, factor), times(b, factor)) }
+  claim if at_most(a, b) and factor.top <= 0 { at_most(times(b, factor), times(a, factor)) }
+
+  if at_most(a, b) and a.bottom > 0 and b.bottom > 0 {
+    mul_monotonic(a.top * b.bottom, b.top * a.bottom, max(factor.top, -factor.top) * factor.bottom)
+  }
+}
+
+proof fn scaling_twice(a: Fraction, first: Fraction, second: Fraction) {
+  require is_defined(a), first.bottom > 0, second.bottom > 0
+
+  claim is_same(times(times(a, first), second), times(a, times(first, second)))
+}
