@@ -1,0 +1,87 @@
+// Finds where a chain breaks, as it grows one step at a time.
+import ./amount { Span }
+import ./model { is_broken, makes_claim, no_claim_spreads }
+import ./promise { Effect, Promise }
+
+// What was found among the parts of a chain that end with its newest step.
+internal type Finding = held | no_claim | broken(Break)
+
+// The failing part begins at the step with the index `start`.
+internal data Break { start: Size, promise: Promise }
+
+// Returns the shortest failing part that ends with the last step and starts at `earliest` or later.
+// If there's none, says whether the longest such part made a claim. Step i led from the output in
+// spans[i] to the one in spans[i + 1].
+fn judge_newest(effects: [Effect], spans: [Span], earliest: Size) -> Finding {
+  require spans.size == effects.size + 1, earliest < effects.size
+
+  spec last = spans[effects.size]
+
+  claim if result is :broken(found) {
+    earliest <= found.start < effects.size
+      and is_broken(effects[found.start..], spans[found.start], last)
+      and found.promise.describes(effects[found.start..])
+  }
+
+  claim every start in earliest..effects.size {
+    if is_broken(effects[start..], spans[start], last) {
+      result is :broken(found) and found.start >= start
+    }
+  }
+
+  claim if result is :held { makes_claim(effects[earliest..]) }
+  claim if result is :no_claim { not makes_claim(effects[earliest..]) }
+
+  var promise = Promise.of_no_steps()
+  for start in reverse earliest..effects.size {
+    invariant promise.describes(effects[start..])
+    invariant every later in start..effects.size {
+      not is_broken(effects[later..], spans[later], last)
+    }
+
+    prove every sooner in earliest..=start {
+      if makes_claim(effects[sooner..]) { makes_claim(effects[start..]) }
+    } by {
+      no_claim_spreads(effects[sooner..], start - sooner)
+    }
+
+    promise = promise.preceded_by(effects[start]) else return :no_claim
+    if not promise.allows(spans[start], spans[effects.size]) {
+      return :broken(Break { start, promise })
+    }
+  }
+
+  :held
+}
+
+// The effects and outputs along a chain. Each list but `effects` also has an item for the start.
+internal type Trail {
+  effects: List<Effect>,
+  spans: List<Span>,
+  // A part that starts before this index, and ends at a later step, has a failing part inside it.
+  // It isn't judged, since it would only repeat that failure with more steps around it.
+  clean_from: List<Size>,
+}
+
+internal fn Trail.new(take first: Span) -> Trail {
+  Trail { effects: [], spans: [first], clean_from: [0] }
+}
+
+// Adds a step, and judges each part that ends with it and has no shorter failing part inside.
+internal fn Trail.push(edit self, take effect: Effect, take output: Span) -> Finding {
+  earliest = @clean_from[@effects.size]
+  @effects.push(effect)
+  @spans.push(output)
+  finding = judge_newest(@effects, @spans, earliest)
+  @clean_from.push(if finding is :broken(found) { found.start + 1 } else { earliest })
+  finding
+}
+
+// Goes back to how it was after this many steps.
+internal fn Trail.rewind(edit self, steps: Size) {
+  @effects.truncate(steps)
+  @spans.truncate(steps + 1)
+  @clean_from.truncate(steps + 1)
+}
+
+internal fn Trail.has_failed(self) -> Bool { @clean_from[@effects.size] > 0 }
