@@ -6,6 +6,7 @@ pub module
 import ./amount
 import ./promise
 import ./ratio
+import ./relation
 
 pub type Amount = amount.Amount
 pub type Margin = amount.Margin
@@ -15,3 +16,4 @@ pub type Bound = promise.Bound
 pub type Effect = promise.Effect
 pub type Promise = promise.Promise
 pub type Ratio = ratio.Ratio
+pub type Relation<Input: Owned> = relation.Relation<Input>

@@ -1,0 +1,28 @@
+import random
+
+fn reverse_all(edit numbers: List<F64>) { numbers.reverse() }
+fn drop_last(edit numbers: List<F64>) { _ = numbers.pop() }
+fn shuffle(edit numbers: List<Int>, edit rng: Rng) { rng.shuffle(edit numbers) }
+
+test "a transformation that changes nothing doesn't apply" {
+  var rng = random.new(0)
+  relation = Relation("reverse", :keeps, reverse_all)
+  expect relation.apply([1.0, 2.0], edit rng) == some([2.0, 1.0])
+  expect relation.apply([1.0, 2.0, 1.0], edit rng) is none
+  expect relation.apply([], edit rng) is none
+}
+
+test "a NaN in the input isn't mistaken for a change" {
+  var rng = random.new(0)
+  expect Relation("reverse", :keeps, reverse_all).apply([0.0 / 0.0], edit rng) is none
+  expect Relation("drop", :keeps, drop_last).apply([1.0, 0.0 / 0.0], edit rng) == some([1.0])
+}
+
+test "a random transformation draws from the generator that it's given" (seed: u8) {
+  numbers = List.filled_by(30, i => i)
+  relation = Relation.random("shuffle", :keeps, shuffle)
+  var rng = random.new(seed), same_rng = random.new(seed)
+  first = relation.apply(numbers, edit rng)
+  expect first == relation.apply(numbers, edit same_rng)
+  expect first != relation.apply(numbers, edit rng)
+}
