@@ -3,17 +3,75 @@
 
 pub module
 
-import ./amount
+import random
+import ./amount { Slack }
 import ./promise
 import ./ratio
 import ./relation
+import ./report
+import ./walk { Walk }
 
-pub type Amount = amount.Amount
-pub type Margin = amount.Margin
-pub trait Measured = amount.Measured
-pub type Tolerance = amount.Tolerance
-pub type Bound = promise.Bound
-pub type Effect = promise.Effect
-pub type Promise = promise.Promise
-pub type Ratio = ratio.Ratio
+// What the user describes.
 pub type Relation<Input: Owned> = relation.Relation<Input>
+pub type Effect = promise.Effect
+pub type Ratio = ratio.Ratio
+pub trait Measured = amount.Measured
+pub type Amount = amount.Amount
+pub type Tolerance = amount.Tolerance
+pub type Margin = amount.Margin
+
+// What comes back.
+pub type Report<Input: Owned, Output: Owned> = report.Report<Input, Output>
+pub type Verdict = report.Verdict
+pub type Failure<Input: Owned, Output: Owned> = report.Failure<Input, Output>
+pub type Sample<Input: Owned, Output: Owned> = report.Sample<Input, Output>
+pub type Step = report.Step
+pub type Promise = promise.Promise
+pub type Bound = promise.Bound
+pub type Tally = report.Tally
+pub type ChainCounts = report.ChainCounts
+
+pub type Length = Int where it >= 1
+
+pub data Options {
+  // Every chain up to this length is run, so the work grows as relations.size to this power.
+  max_steps: Length = 3,
+  tolerance: Tolerance = Tolerance {},
+  // The same seed makes the same random choices.
+  seed: Int = 0,
+}
+
+// Runs `function` along chains of the relations, starting from each input. If the function fails,
+// the run stops with that failure.
+pub fn check<Input: Owned + Copy + Equal, Output: Owned + Copy + Measured, E>(
+  relations: [Relation<Input>],
+  inputs: [Input],
+  function: fn(Input) -> Output fails E,
+  options: Options = Options {},
+) -> Report<Input, Output> fails E {
+  check_by(relations, inputs, function, output => Amount.of(output), options)
+}
+
+// The same, for an output that isn't a number. The relations are about what `measure` returns, such
+// as a route's length, and a failure still holds the whole outputs.
+pub fn check_by<Input: Owned + Copy + Equal, Output: Owned + Copy, E>(
+  relations: [Relation<Input>],
+  inputs: [Input],
+  function: fn(Input) -> Output fails E,
+  measure: fn(Output) -> Amount,
+  options: Options = Options {},
+) -> Report<Input, Output> fails E {
+  var run = Walk<Input, Output>.new(copy relations, Slack(options.tolerance))
+  for index, input in inputs {
+    rng = random.stream(options.seed, index)
+    var chain = run.start(index, input, rng, each => measured(function(each), measure))
+    run.run_every_chain(edit chain, options.max_steps, each => measured(function(each), measure))
+  }
+
+  run.finish()
+}
+
+fn measured<Output: Owned>(take output: Output, measure: fn(Output) -> Amount) -> (Output, Amount) {
+  size = measure(output)
+  (output, size)
+}

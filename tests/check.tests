@@ -1,0 +1,123 @@
+// These tests see the package as its users do.
+import metamorphic { Amount, ChainCounts, Options, Ratio, Relation, Sample, Tally, Tolerance }
+import metamorphic { check, check_by }
+import random { Rng }
+
+fn reverse_all(edit numbers: List<Int>) { numbers.reverse() }
+fn append(edit numbers: List<Int>, number: Int) { numbers.push(number) }
+fn shuffle(edit numbers: List<Int>, edit rng: Rng) { rng.shuffle(edit numbers) }
+fn drop_zeros(edit numbers: List<Int>) { numbers.retain(number => number != 0) }
+
+fn multiply(edit numbers: List<Int>, factor: Int) {
+  for edit number in numbers { number *= factor }
+}
+
+fn reversal() -> Relation<List<Int>> { Relation("reverse", :keeps, reverse_all) }
+fn credit() -> Relation<List<Int>> { Relation("add 5", :raises, append(_, 5)) }
+fn debit() -> Relation<List<Int>> { Relation("add -7", :lowers, append(_, -7)) }
+fn doubling() -> Relation<List<Int>> { Relation("double", :scales(Ratio(2)), multiply(_, 2)) }
+fn total(numbers: List<Int>) -> Int { numbers.sum() }
+
+test "a function that obeys its relations passes" (numbers: List<i16>, seed: Int) {
+  relations = [
+    reversal(),
+    credit(),
+    debit(),
+    doubling(),
+    Relation("negate", :scales(Ratio(-1)), multiply(_, -1)),
+    Relation("wipe", :scales(Ratio(0)), multiply(_, 0)),
+    Relation.random("shuffle", :keeps, shuffle),
+  ]
+
+  report = check(relations, [[1, 2, 3, 4, 5], numbers.map(Int)], total, Options { seed })
+  expect report.verdict() == :passed and report.chains.failed == 0
+}
+
+test "a failure that only a chain reaches is narrowed to the link that breaks" {
+  report = check([reversal(), credit()], [[1]], numbers => numbers.first_items(2).sum())
+  expect report.verdict() == :failed
+  [failure] = report.failures else panic("only reversing is at fault")
+  expect failure.steps.map(step => step.name) == ["reverse"]
+  expect failure.before == Sample<List<Int>, Int> { input: [1, 5, 5], output: 6 }
+  expect failure.after == Sample<List<Int>, Int> { input: [5, 5, 1], output: 10 }
+  expect failure.lead_up.map(step => step.name) == ["add 5", "add 5"]
+}
+
+test "a mixed chain is neither passed nor failed" {
+  report = check([credit(), debit()], [[1]], total, Options { max_steps: 2 })
+  expect report.verdict() == :passed
+  expect report.chains == ChainCounts { passed: 4, unclaimed: 2 }
+}
+
+test "a transformation that changes nothing isn't a pass, and the function isn't run on it" {
+  var calls = 0
+  relations = [Relation("drop zeros", :keeps, drop_zeros), credit()]
+  report = check(relations, [[1]], numbers => {
+    calls += 1
+    total(numbers)
+  })
+
+  expect report.verdict() == :incomplete and report.never_applied() == ["drop zeros"]
+  expect report.tallies[0] == Tally { name: "drop zeros", unchanged: 3 }
+  expect report.chains == ChainCounts { passed: 3 } and calls == 4
+}
+
+test "a transformation may apply only after another one, even one that failed" {
+  relations = [Relation("drop zeros", :keeps, drop_zeros), Relation("add 0", :keeps, append(_, 0))]
+  report = check(relations, [[1]], numbers => numbers.size)
+  expect report.never_applied().is_empty() and report.failures.size == 2
+}
+
+test "a chain that comes back to its input isn't a pass" {
+  report = check([reversal()], [[1, 2]], total)
+  expect report.chains == ChainCounts { passed: 2, circular: 1 }
+}
+
+test "a run with nothing to try doesn't pass" {
+  expect check([credit()], [], total).verdict() == :incomplete
+  expect check([], [[1]], total).verdict() == :incomplete
+}
+
+test "rounding within the tolerance isn't blamed, however it's scaled" (cents: u16) {
+  relations = [Relation("times 100", :scales(Ratio(100)), multiply(_, 100)), credit()]
+  options = Options { tolerance: Tolerance { absolute: 0.5 } }
+  report = check(relations, [[Int(cents)]], numbers => (total(numbers) + 3) / 7, options)
+  expect report.verdict() == :passed
+}
+
+test "a drift is reported with all of its steps, after any shorter failure" {
+  relations = [Relation("add 0", :keeps, append(_, 0)), Relation("add 9", :keeps, append(_, 9))]
+  options = Options { tolerance: Tolerance { absolute: 1.0 } }
+  report = check(relations, [[1]], numbers => total(numbers) + numbers.size, options)
+  expect report.failures.map(failure => failure.steps.map(step => step.name).join(", "))
+    == ["add 9", "add 0, add 0, add 0"]
+
+  expect report.failures.map(failure => (failure.times, failure.lead_up.size)) == [(7, 0), (1, 0)]
+}
+
+test "an output that isn't a number is measured, and kept whole" {
+  report = check_by(
+    [debit()],
+    [[], [3]],
+    numbers => numbers.max(),
+    largest => {
+      if largest is some(number) { Amount.of(number) } else { :minus_infinity }
+    },
+  )
+
+  [failure] = report.failures else panic("one relation has one failure")
+  expect failure.before.output is none and failure.after.output == -7
+}
+
+test "a NaN never passes" {
+  expect check([reversal()], [[1, 2]], _ => 0.0 / 0.0).tallies[0].passed == 0
+}
+
+data TooLong { size: Int }
+
+test "the function's own failure stops the run" {
+  expect check([credit()], [[1]], numbers => {
+    if numbers.size > 2 { fail TooLong { size: numbers.size } }
+    total(numbers)
+  }) fails TooLong { size: 3 }
+}

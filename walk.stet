@@ -1,0 +1,142 @@
+// Runs the function under test along chains, and keeps the results.
+import random { Rng }
+import ./amount { Amount, Slack }
+import ./relation { Relation, differ }
+import ./report { ChainCounts, Failure, Report, Sample, Step, Tally }
+import ./trail { Break, Finding, Trail }
+
+// The chain that's being run from one of the user's inputs. `path` has the index of each step's
+// relation, and `samples` has the call at the start and the one after each step.
+internal type Chain<Input: Owned, Output: Owned> {
+  input_index: Int,
+  path: List<Int>,
+  samples: List<Sample<Input, Output>>,
+  trail: Trail,
+  rng: Rng,
+}
+
+fn Chain.rewind(edit self, steps: Size) {
+  @path.truncate(steps)
+  @samples.truncate(steps + 1)
+  @trail.rewind(steps)
+}
+
+internal type Walk<Input: Owned + Copy + Equal, Output: Owned + Copy> {
+  relations: List<Relation<Input>>,
+  slack: Slack,
+  tallies: List<Tally>,
+  chains: ChainCounts = ChainCounts {},
+  // The key is the path of the failing part.
+  failures: Map<List<Int>, Failure<Input, Output>> = Map(),
+}
+
+internal fn Walk.new(
+  take relations: List<Relation<Input>>,
+  take slack: Slack,
+) -> Walk<Input, Output> {
+  tallies = relations.map(relation => Tally { name: relation.name })
+  Walk { relations, slack, tallies }
+}
+
+// Returns a chain of no steps. Here and below, `call` runs the function and measures its output.
+internal fn Walk.start<Input: Owned + Copy + Equal, Output: Owned + Copy, E>(
+  self,
+  input_index: Int,
+  take input: Input,
+  take rng: Rng,
+  call: fn(Input) -> (Output, Amount) fails E,
+) -> Chain<Input, Output> fails E {
+  (output, amount) = call(input)
+  trail = Trail(@slack.around(amount))
+  Chain { input_index, path: [], samples: [Sample { input, output }], trail, rng }
+}
+
+// Runs every chain of up to `max_steps` steps. Chains that begin alike share those calls.
+internal fn Walk.run_every_chain<Input: Owned + Copy + Equal, Output: Owned + Copy, E>(
+  edit self,
+  edit chain: Chain<Input, Output>,
+  max_steps: Int,
+  call: fn(Input) -> (Output, Amount) fails E,
+) fails E {
+  var next = 0
+  loop {
+    if next < @relations.size and chain.path.size < max_steps {
+      next = if @try_step(edit chain, next, call) { 0 } else { next + 1 }
+    } else {
+      next = (chain.path.last() else return) + 1
+      chain.rewind(chain.path.size - 1)
+    }
+  }
+}
+
+// Adds the relation at `index` to the chain, or returns false if it leaves the input unchanged.
+fn Walk.try_step<Input: Owned + Copy + Equal, Output: Owned + Copy, E>(
+  edit self,
+  edit chain: Chain<Input, Output>,
+  index: Int,
+  call: fn(Input) -> (Output, Amount) fails E,
+) -> Bool fails E {
+  newest = chain.path.size
+  input = @relations[index].apply(chain.samples[newest].input, edit chain.rng) else {
+    @tallies[index].unchanged += 1
+    return false
+  }
+
+  (output, amount) = call(input)
+  is_circular = not differ(chain.samples[0].input, input)
+  chain.path.push(index)
+  chain.samples.push(Sample { input, output })
+  finding = chain.trail.push(@relations[index].effect, @slack.around(amount))
+
+  if finding is :broken(found) { @record(chain, found) }
+  if finding is :broken(found) and found.start == newest {
+    @tallies[index].failed += 1
+  } else {
+    @tallies[index].passed += 1
+  }
+
+  if chain.trail.has_failed() {
+    @chains.failed += 1
+  } else if finding is :no_claim {
+    @chains.unclaimed += 1
+  } else if is_circular {
+    @chains.circular += 1
+  } else {
+    @chains.passed += 1
+  }
+
+  true
+}
+
+// One bug breaks many chains, so only one example is kept for each sequence of steps.
+fn Walk.record(edit self, chain: Chain<Input, Output>, found: Break) {
+  part = copy chain.path[found.start..]
+  var times = 1
+  if edit @failures.get(part) is some(known) {
+    known.times += 1
+    if known.lead_up.size <= found.start { return }
+    times = known.times
+  }
+
+  failure = Failure {
+    before: chain.samples[found.start],
+    steps: @steps_of(part),
+    after: chain.samples[chain.path.size],
+    promise: found.promise,
+    input_index: chain.input_index,
+    lead_up: @steps_of(chain.path[..found.start]),
+    times,
+  }
+
+  @failures[part] = failure
+}
+
+fn Walk.steps_of(self, path: [Int]) -> List<Step> {
+  path.map(index => Step { name: @relations[index].name, effect: @relations[index].effect })
+}
+
+internal fn Walk.finish(take self) -> Report<Input, Output> {
+  var failures = @failures.values()
+  failures.sort_by(failure => failure.steps.size)
+  Report { failures, tallies: @tallies, chains: @chains }
+}
