@@ -23,6 +23,7 @@ pub type Margin = amount.Margin
 // What comes back.
 pub type Report<Input: Owned, Output: Owned> = report.Report<Input, Output>
 pub type Verdict = report.Verdict
+pub type NotPassed = report.NotPassed
 pub type Failure<Input: Owned, Output: Owned> = report.Failure<Input, Output>
 pub type Sample<Input: Owned, Output: Owned> = report.Sample<Input, Output>
 pub type Step = report.Step

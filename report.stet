@@ -62,3 +62,63 @@ pub fn Report.never_applied(self) -> List<Text> {
 }
 
 fn Tally.has_applied(self) -> Bool { @passed > 0 or @failed > 0 }
+
+// Holds the whole report as text, so that a test which fails with it shows why.
+pub data NotPassed { verdict: Verdict, report: Text }
+
+NotPassed is Shown {
+  fn text(self) -> Text { @report }
+}
+
+// Fails unless the verdict is `:passed`. This is the way to end a test.
+pub fn Report.require_pass<Input: Owned + Shown, Output: Owned + Shown>(self) fails NotPassed {
+  claim fails == (@verdict() != :passed)
+
+  if @verdict() != :passed { fail NotPassed { verdict: @verdict(), report: "{self}" } }
+}
+
+Report<Input: Owned + Shown, Output: Owned + Shown> is Shown {
+  fn text(self) -> Text { @text_with(input => "{input}", output => "{output}") }
+}
+
+// Returns the report as text, for inputs or outputs that can't be printed or are too long to read.
+pub fn Report.text_with(
+  self,
+  show_input: fn(Input) -> Text,
+  show_output: fn(Output) -> Text,
+) -> Text {
+  var paragraphs: List<Text> = ["{@verdict().name.upper_ascii()}: {@chains.summary()}"]
+  for failure in @failures { paragraphs.push(failure.text_with(show_input, show_output)) }
+  never_applied = @never_applied()
+  if not never_applied.is_empty() {
+    paragraphs.push("Never applied:\n" + never_applied.map(name => "  {name}").join("\n"))
+  }
+
+  paragraphs.join("\n\n")
+}
+
+fn ChainCounts.summary(self) -> Text {
+  var parts: List<Text> = ["{@passed.with_noun("chain", "chains")} passed"]
+  if @failed > 0 { parts.push("{@failed.with_commas()} failed") }
+  if @unclaimed > 0 { parts.push("{@unclaimed.with_commas()} made no claim") }
+  if @circular > 0 {
+    parts.push("{@circular.with_commas()} came back to the start")
+  }
+
+  parts.join(", ") + "."
+}
+
+fn Failure.text_with(self, show_input: fn(Input) -> Text, show_output: fn(Output) -> Text) -> Text {
+  origin = "inputs[{@input_index}]" + @lead_up.map(step => ", then {step.name}").join("")
+  lines: List<Text> = [
+    "The output should be {@promise}. This failed {@times.with_noun("time", "times")}.",
+    "  from:   {origin}",
+    "  input:  {show_input(@before.input)}",
+    "  output: {show_output(@before.output)}",
+    @steps.map(step => "    step: {step.name} ({step.effect})").join("\n"),
+    "  input:  {show_input(@after.input)}",
+    "  output: {show_output(@after.output)}",
+  ]
+
+  lines.join("\n")
+}

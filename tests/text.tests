@@ -1,0 +1,70 @@
+import metamorphic { Amount, NotPassed, Options, Ratio, Relation, Tolerance, check, check_by }
+
+fn add(edit number: Int, more: Int) { number += more }
+fn triple(edit number: Int) { number *= 3 }
+
+test "a failure shows both inputs, both outputs and the steps between them" {
+  relations = [Relation("add 1", :keeps, add(_, 1)), Relation("add 0", :raises, add(_, 0))]
+  options = Options { max_steps: 3, tolerance: Tolerance { absolute: 0.5 } }
+  report = check(relations, [-10, 4], number => max(number, 5), options)
+  expect "{report}" == """
+    FAILED: 5 chains passed, 1 failed.
+
+    The output should be exactly what it was. This failed 1 time.
+      from:   inputs[1], then add 1
+      input:  5
+      output: 5
+        step: add 1 (keeps)
+        step: add 1 (keeps)
+      input:  7
+      output: 7
+
+    Never applied:
+      add 0
+    """
+}
+
+test "the summary counts the chains that showed nothing" {
+  relations = [Relation("add 1", :raises, add(_, 1)), Relation("take 1", :lowers, add(_, -1))]
+  expect "{check(relations, [0], number => number, Options { max_steps: 2 })}"
+    == "PASSED: 4 chains passed, 2 made no claim."
+
+  level = [Relation("add 1", :keeps, add(_, 1)), Relation("take 1", :keeps, add(_, -1))]
+  expect "{check(level, [0], _ => 9, Options { max_steps: 2 })}"
+    == "PASSED: 4 chains passed, 2 came back to the start."
+}
+
+test "the user can say how to show what can't be printed" {
+  relations = [Relation("triple", :scales(Ratio(3)), triple)]
+  report = check_by(
+    relations,
+    [2],
+    number => if number < 5 { some(number) } else { none },
+    output => {
+      if output is some(number) { Amount.of(number) } else { :undefined }
+    },
+  )
+
+  text =
+    report.text_with(input => "#{input}", output => if output is some(n) { "{n}" } else { "-" })
+  expect text.contains("exactly 3 times what it was. This failed 3 times.")
+  expect text.ends_with(
+    "#2\n  output: 2\n    step: triple (scales by 3)\n  input:  #6\n  output: -"
+  )
+}
+
+test "only a run that passed gets through require_pass" {
+  relations = [Relation("triple", :raises, triple)]
+  expect check(relations, [1], number => number).require_pass() succeeds
+  expect check(relations, [-1], number => number).require_pass() fails NotPassed {
+    verdict: :failed,
+    ..,
+  }
+
+  check(relations, [0], number => number).require_pass() catch problem {
+    expect "{problem}" == "INCOMPLETE: 0 chains passed.\n\nNever applied:\n  triple"
+    return
+  }
+
+  panic("an incomplete run got through")
+}
