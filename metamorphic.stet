@@ -37,6 +37,9 @@ pub type Length = Int where it >= 1
 pub data Options {
   // Every chain up to this length is run, so the work grows as relations.size to this power.
   max_steps: Length = 3,
+  // Each input also gets this many random chains, of `random_steps` steps, to reach farther.
+  random_chains: Size = 0,
+  random_steps: Length = 20,
   tolerance: Tolerance = Tolerance {},
   // The same seed makes the same random choices.
   seed: Int = 0,
@@ -67,6 +70,13 @@ pub fn check_by<Input: Owned + Copy + Equal, Output: Owned + Copy, E>(
     rng = random.stream(options.seed, index)
     var chain = run.start(index, input, rng, each => measured(function(each), measure))
     run.run_every_chain(edit chain, options.max_steps, each => measured(function(each), measure))
+    for _ in 0..options.random_chains {
+      run.run_random_chain(
+        edit chain,
+        options.random_steps,
+        each => measured(function(each), measure),
+      )
+    }
   }
 
   run.finish()

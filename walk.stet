@@ -69,6 +69,27 @@ internal fn Walk.run_every_chain<Input: Owned + Copy + Equal, Output: Owned + Co
   }
 }
 
+// Runs one chain of `steps` steps, each chosen at random from those that change the input. It ends
+// early if none does.
+internal fn Walk.run_random_chain<Input: Owned + Copy + Equal, Output: Owned + Copy, E>(
+  edit self,
+  edit chain: Chain<Input, Output>,
+  steps: Int,
+  call: fn(Input) -> (Output, Amount) fails E,
+) fails E {
+  var order = List.filled_by(@relations.size, index => index)
+  for taken in 0..steps {
+    chain.rng.shuffle(edit order)
+    for index in order {
+      if @try_step(edit chain, index, call) { break }
+    }
+
+    if chain.path.size == taken { break }
+  }
+
+  chain.rewind(0)
+}
+
 // Adds the relation at `index` to the chain, or returns false if it leaves the input unchanged.
 fn Walk.try_step<Input: Owned + Copy + Equal, Output: Owned + Copy, E>(
   edit self,
