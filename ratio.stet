@@ -59,6 +59,7 @@ internal fn Ratio.from_printed(number: F64) -> Ratio {
 // Multiplies by `base` to the power `exponent`, which may be negative.
 internal fn Ratio.shifted(self, base: Int, exponent: Int) -> Ratio {
   require base > 0
+  require exponent.abs() <= 1200  // That's enough for any float or Decimal.
 
   scale = Integer.from_int(base).pow(exponent.abs())
   if exponent >= 0 {

@@ -62,6 +62,15 @@ internal type Trail {
   // It isn't judged, since it would only repeat that failure with more steps around it.
   clean_from: List<Size>,
 }
+  claim @spans.size == @effects.size + 1 and @clean_from.size == @spans.size
+  claim every end, from in @clean_from { from <= end and is_clean(@effects, @spans, from, end) }
+
+// Whether there's no failing part among the steps `from..to`.
+spec fn is_clean(effects: [Effect], spans: [Span], from: Int, to: Int) -> Bool {
+  0 <= from and to <= effects.size and to < spans.size and every end in from..=to {
+    every start in from..end { not is_broken(effects[start..end], spans[start], spans[end]) }
+  }
+}
 
 internal fn Trail.new(take first: Span) -> Trail {
   Trail { effects: [], spans: [first], clean_from: [0] }
@@ -69,6 +78,21 @@ internal fn Trail.new(take first: Span) -> Trail {
 
 // Adds a step, and judges each part that ends with it and has no shorter failing part inside.
 internal fn Trail.push(edit self, take effect: Effect, take output: Span) -> Finding {
+  spec size = (old @effects).size + 1  // This counts the new step.
+
+  claim identical(@effects, old @effects + [old effect])
+    and identical(@spans, old @spans + [old output])
+
+  // The part that's found fails, but not without its first step or without its last.
+  claim if result is :broken(found) {
+    found.start < size
+      and is_broken(@effects[found.start..], @spans[found.start], @spans[size])
+      and is_clean(@effects, @spans, found.start + 1, size)
+      and is_clean(@effects, @spans, found.start, size - 1)
+  }
+
+  claim @has_failed() == ((old self).has_failed() or result is :broken(_))
+
   earliest = @clean_from[@effects.size]
   @effects.push(effect)
   @spans.push(output)
@@ -84,4 +108,8 @@ internal fn Trail.rewind(edit self, steps: Size) {
   @clean_from.truncate(steps + 1)
 }
 
-internal fn Trail.has_failed(self) -> Bool { @clean_from[@effects.size] > 0 }
+internal fn Trail.has_failed(self) -> Bool {
+  claim if not result { is_clean(@effects, @spans, 0, @effects.size) }
+
+  @clean_from[@effects.size] > 0
+}
