@@ -13,3 +13,14 @@
 4. A transformation that leaves the input unchanged never counts as a pass, and I'm told of each one that never applied.
 5. The part of a chain that I'm shown has no shorter failing part inside it.
 6. Each failure shows both inputs, both outputs and the steps between them, as they really were.
+
+## Other rules
+- "Unchanged" goes by `==`, so only reordering a Map or a Set isn't a change. Nor is going from one input that holds a NaN to another, since they can't be told apart.
+- A chain ends at a step that changes nothing, and the function isn't called for that step. A random chain tries the other relations first.
+- A chain whose steps undo each other can fail, but isn't counted as passed.
+- A chain goes on after a failure, so that one bug doesn't hide another, or a transformation that only applies later.
+- A negative factor turns earlier steps around, so raise, scale by -1, raise makes no claim.
+- Scaling by zero must give zero, even from an infinite output. A tolerance doesn't widen an infinite one.
+- A tolerance is read as the decimal that was written, so 0.3 is exactly three tenths.
+- Of several failures with the same steps, the example is the first of those closest to one of the user's inputs.
+- Relations may share a name, and are still counted apart.

@@ -1,3 +1,109 @@
 # metamorphic
 
-Checks how a function's output responds when its input is transformed. SPEC.md has the brief.
+A Stet package for testing a function whose right answers nobody knows. You name some
+transformations of its input, and say whether each one keeps, raises, lowers or scales the output.
+The package chains them, works out what each chain must do, and runs your function along it. It
+reports the shortest part of a chain that fails, and any transformation that never applied.
+
+Add it with `stet add PATH/TO/THIS/FOLDER local/metamorphic`.
+
+```stet
+import local/metamorphic { Options, Ratio, Relation, Tolerance, check }
+
+// A fifth of the total, to the nearest cent.
+fn tax(incomes: List<Int>) -> Int { (incomes.sum() + 2) / 5 }
+
+fn reorder(edit incomes: List<Int>) { incomes.reverse() }
+fn earn(edit incomes: List<Int>, cents: Int) { incomes.push(cents) }
+
+fn double(edit incomes: List<Int>) {
+  for edit cents in incomes { cents *= 2 }
+}
+
+test "tax responds as it should" {
+  relations = [
+    Relation("reorder", :keeps, reorder),
+    Relation("earn more", :raises, earn(_, 999)),
+    Relation("double", :scales(Ratio(2)), double),
+  ]
+
+  options = Options { tolerance: Tolerance { absolute: 0.5 } }
+  check(relations, [[120_001, 45_002], [7]], tax, options).require_pass()
+}
+```
+
+demo/main.stet catches a bug in a route search. Its report reads:
+
+```
+FAILED: 21 chains passed, 5 failed, 14 made no claim.
+
+The output should be at most what it was. This failed 2 times.
+  from:   inputs[0], then double every length
+  input:  Network { towns: 3, roads: [0>1:8km, 1>2:10km] }
+  output: km(18)
+    step: build a road (lowers)
+  input:  Network { towns: 3, roads: [0>1:8km, 1>2:10km, 0>2:46km] }
+  output: km(46)
+
+Never applied:
+  drop roads that loop
+```
+
+## Relations
+`Relation(name, effect, transform)` takes a named function that edits a copy of the input. Where it
+doesn't apply, it leaves the input alone, and that never counts as a pass. The function for
+`Relation.random` also gets an `edit random.Rng`.
+
+| Effect | The new output is |
+|-|-|
+| `:keeps` | the same |
+| `:raises` | the same or larger |
+| `:lowers` | the same or smaller |
+| `:scales(Ratio(3, 2))` | the old one times that fraction, which may be negative or zero |
+
+So lowering and then doubling must give at most twice the first output. A chain that both raises and
+lowers makes no claim about its ends, but its shorter parts are still judged. `Promise.of(effects)`
+says what any chain must do.
+
+## Running them
+`check(relations, inputs, function, options)` takes a function that returns an integer, a float, a
+Decimal or a type of yours that `is Measured`. For any other output, such as an optional, use
+`check_by(relations, inputs, function, measure, options)`, where `measure` returns `Amount.of(n)`,
+`:infinity`, `:minus_infinity` or `:undefined`. A NaN or `:undefined` breaks every relation. If the
+function fails, so does the run. To have that reported with its input, catch it and measure it as
+`:undefined`.
+
+| Option | Default | What it does |
+|-|-|-|
+| `max_steps` | 3 | Every chain up to this length is run. With 10 relations, 3 steps take 1,111 calls for each input |
+| `random_chains`, `random_steps` | 0, 20 | Each input also gets this many random chains, of this length |
+| `tolerance` | none | How far **each** output may be from the right answer: `absolute`, plus `relative` times its size |
+| `seed` | 0 | The same seed repeats the same run |
+
+Outputs are compared exactly, so a function that rounds or uses floats needs a tolerance. It doesn't
+add up along a chain, so a drift that's too small for one step to show is caught over several.
+
+## The report
+- `require_pass()` fails with the report's text unless `verdict()` is `:passed`. The verdict is
+  `:incomplete` if nothing failed but a transformation never applied, or there were no relations.
+- `failures` has one example for each sequence of steps that failed, shortest first. Each holds both
+  inputs, both outputs, the steps between them, and the steps that led there from your input.
+- `never_applied()` lists names, and `tallies` and `chains` have the counts.
+- `"{report}"` is the text above. `text_with(show_input, show_output)` is for values that don't print.
+
+## What's proved
+These are about a chain's outputs once they've been measured and widened by the tolerance.
+- If the right answers obey each step, and the outputs are within the tolerance of them, no part of
+  the chain fails.
+- With no tolerance, a step that doesn't do what you said always fails. If a chain hasn't failed,
+  every part of it kept its promise.
+- A chain that mixes raising with lowering makes no claim about its ends.
+- The part that's found does fail, and no shorter part inside it does.
+
+Also, a transformation only applies if its result isn't `==` to its input. And `require_pass`
+succeeds exactly when the report has no failures, has a relation, and shows that each one applied. Those
+two are generic, and were proved with Ints for the inputs and outputs.
+
+The rest is only tested: measuring numbers, widening by the tolerance, choosing and running the
+chains, filling in the report's failures and counts, and its text. The tests compare whole runs with
+a slow model. Panics aren't ruled out, and one in your function ends the run.
