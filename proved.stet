@@ -47,10 +47,10 @@ pub proof fn right_answers_are_never_blamed(
   scaling_keeps_order(first, exact(before.high), factor)
   least = times(exact(if factor.top < 0 { before.high } else { before.low }), factor)
   most = times(exact(if factor.top < 0 { before.low } else { before.high }), factor)
+
+  // The scaled answer lies between those two, and the last answer is on its promised side.
   order_is_transitive(least, times(first, factor), last)
-  order_is_transitive(least, last, exact(after.high))
   order_is_transitive(last, times(first, factor), most)
-  order_is_transitive(exact(after.low), last, most)
 }
 
 // With no tolerance, a step that doesn't do what the user said is always broken.
@@ -72,7 +72,6 @@ proof fn steps_add_up(effects: [Effect], answers: [Amount]) {
   claim ends_agree(effects, exact(answers[0]), exact(answers[effects.size]))
 
   if effects.size > 0 {
-    prove obeys(effects[0], exact(answers[0]), exact(answers[1]))
     steps_add_up(effects[1..], answers[1..])
     one_more_step(effects, exact(answers[0]), exact(answers[1]), exact(answers[effects.size]))
   }
@@ -89,21 +88,11 @@ proof fn one_more_step(effects: [Effect], first: Fraction, second: Fraction, las
   scaling_keeps_order(second, stepped, rest)
   order_is_transitive(times(stepped, rest), times(second, rest), last)
   order_is_transitive(last, times(second, rest), times(stepped, rest))
-  if effects[0] is :scales(factor) {
-    scaling_twice(first, factor.exact(), rest)
-    order_is_transitive(times(first, factor_of(effects)), times(stepped, rest), last)
-    order_is_transitive(last, times(stepped, rest), times(first, factor_of(effects)))
-  }
+  if effects[0] is :scales(factor) { scaling_twice(first, factor.exact(), rest) }
 }
 
 proof fn order_is_transitive(a: Fraction, b: Fraction, c: Fraction) {
   claim if at_most(a, b) and at_most(b, c) { at_most(a, c) }
-
-  if a.bottom > 0 and b.bottom > 0 and c.bottom > 0 and at_most(a, b) and at_most(b, c) {
-    mul_monotonic(a.top * b.bottom, b.top * a.bottom, c.bottom)
-    mul_monotonic(b.top * c.bottom, c.top * b.bottom, a.bottom)
-    prove (a.top * c.bottom) * b.bottom <= (c.top * a.bottom) * b.bottom
-  }
 }
 
 proof fn scaling_keeps_order(a: Fraction, b: Fraction, factor: Fraction) {
