@@ -102,7 +102,8 @@ These are about a chain's outputs once they've been measured and widened by the 
 
 Also, a transformation only applies if its result isn't `==` to its input. And `require_pass`
 succeeds exactly when the report has no failures, has a relation, and shows that each one applied. Those
-two are generic, and were proved with Ints for the inputs and outputs.
+two are generic, and were each proved for one sample type, and not for yours. That a transformation
+which does change its input applies is only tested.
 
 The rest is only tested: measuring numbers, widening by the tolerance, choosing and running the
 chains, filling in the report's failures and counts, and its text. The tests compare whole runs with

@@ -73,6 +73,8 @@ spec fn is_clean(effects: [Effect], spans: [Span], from: Int, to: Int) -> Bool {
 }
 
 internal fn Trail.new(take first: Span) -> Trail {
+  claim not result.has_failed()
+
   Trail { effects: [], spans: [first], clean_from: [0] }
 }
 
