@@ -16,6 +16,7 @@ fn reversal() -> Relation<List<Int>> { Relation("reverse", :keeps, reverse_all) 
 fn credit() -> Relation<List<Int>> { Relation("add 5", :raises, append(_, 5)) }
 fn debit() -> Relation<List<Int>> { Relation("add -7", :lowers, append(_, -7)) }
 fn doubling() -> Relation<List<Int>> { Relation("double", :scales(Ratio(2)), multiply(_, 2)) }
+fn negation() -> Relation<List<Int>> { Relation("negate", :scales(Ratio(-1)), multiply(_, -1)) }
 fn total(numbers: List<Int>) -> Int { numbers.sum() }
 
 test "a function that obeys its relations passes" (numbers: List<i16>, seed: Int) {
@@ -24,7 +25,7 @@ test "a function that obeys its relations passes" (numbers: List<i16>, seed: Int
     credit(),
     debit(),
     doubling(),
-    Relation("negate", :scales(Ratio(-1)), multiply(_, -1)),
+    negation(),
     Relation("wipe", :scales(Ratio(0)), multiply(_, 0)),
     Relation.random("shuffle", :keeps, shuffle),
   ]
@@ -41,6 +42,23 @@ test "a failure that only a chain reaches is narrowed to the link that breaks" {
   expect failure.before == Sample<List<Int>, Int> { input: [1, 5, 5], output: 6 }
   expect failure.after == Sample<List<Int>, Int> { input: [5, 5, 1], output: 10 }
   expect failure.lead_up.map(step => step.name) == ["add 5", "add 5"]
+}
+
+test "every input is run, however many there are" {
+  inputs: List<List<Int>> = List.filled_by(300, index => [index * 100])
+  report =
+    check([credit()], inputs, numbers => if numbers == [29_900, 5] { 0 } else { total(numbers) })
+  expect report.chains == ChainCounts { passed: 299 * 3, failed: 3 }
+  expect report.failures.map(failure => failure.input_index) == [299]
+}
+
+test "a failure's example is the first of those with the shortest lead-up" {
+  // Adding 5 fails from each total over 12. The first two inputs have to work their way there.
+  inputs: List<List<Int>> = [[6], [11], [20], [30], [6]]
+  report = check([credit()], inputs, numbers => min(total(numbers), 30 - total(numbers)))
+  [failure] = report.failures else panic("one relation has one failure")
+  expect failure.input_index == 2 and failure.lead_up.is_empty() and failure.before.input == [20]
+  expect failure.times == 1 + 2 + 3 + 3 + 1
 }
 
 test "a mixed chain is neither passed nor failed" {
@@ -60,6 +78,12 @@ test "a transformation that changes nothing isn't a pass, and the function isn't
   expect report.verdict() == :incomplete and report.never_applied() == ["drop zeros"]
   expect report.tallies[0] == Tally { name: "drop zeros", unchanged: 3 }
   expect report.chains == ChainCounts { passed: 3 } and calls == 4
+}
+
+test "every transformation that never applied is named" {
+  report =
+    check([reversal(), credit(), doubling(), debit()], [[0]], total, Options { max_steps: 1 })
+  expect report.never_applied() == ["reverse", "double"]
 }
 
 test "a transformation may apply only after another one, even one that failed" {
@@ -83,6 +107,25 @@ test "rounding within the tolerance isn't blamed, however it's scaled" (cents: u
   options = Options { tolerance: Tolerance { absolute: 0.5 } }
   report = check(relations, [[Int(cents)]], numbers => (total(numbers) + 3) / 7, options)
   expect report.verdict() == :passed
+}
+
+test "a relative tolerance grows with the output" {
+  relations = [Relation("add 5", :keeps, append(_, 5))]
+  options = Options { max_steps: 1, tolerance: Tolerance { relative: 0.2 } }
+
+  // A fifth above 10 just meets a fifth below 15.
+  expect check(relations, [[10], [1000], [-15]], total, options).verdict() == :passed
+  expect check(relations, [[9], [-14]], total, options).chains == ChainCounts { failed: 2 }
+}
+
+test "a failure of several steps holds the promise of them all" {
+  // Each step of 10, 8, -6 is within the tolerance, but the two together aren't.
+  outputs = Map<List<Int>, Int>.of_pairs([([1], 10), ([1, 0], 8), ([-1, 0], -6), ([-1], -8)])
+  relations = [Relation("add 0", :raises, append(_, 0)), negation()]
+  options = Options { max_steps: 2, tolerance: Tolerance { absolute: 1.0 } }
+  report = check(relations, [[1]], numbers => outputs.get(numbers) else 8, options)
+  expect report.failures.map(failure => (failure.steps.map(step => step.name), "{failure.promise}"))
+    == [(["add 0", "negate"], "at most -1 times what it was")]
 }
 
 test "a drift is reported with all of its steps, after any shorter failure" {
