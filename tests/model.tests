@@ -34,7 +34,18 @@ fn effect_of(kind: Kind) -> Effect {
   }
 }
 
-fn jump(edit input: Int, targets: [Input; 6]) { input = targets[input] }
+// What the package is given as an input. It remembers how it was reached, so that a test can tell
+// which chains were run, but `==` ignores that.
+type Place { number: Int, input_index: Int, path: List<Int> }
+
+Place is Equal {
+  fn equals(self, other: Self) -> Bool { @number == other.number }
+}
+
+fn jump(edit place: Place, index: Int, targets: [Input; 6]) {
+  place.number = targets[place.number]
+  place.path.push(index)
+}
 
 // The input before each step of a path, and after the last.
 fn World.inputs_along(self, start: Int, path: [Int]) -> List<Int> {
@@ -96,12 +107,22 @@ fn World.steps_of(self, path: [Int]) -> List<Step> {
   path.map(index => Step { name: "{index}", effect: effect_of(@moves[index].kind) })
 }
 
-fn World.sample(self, input: Int) -> Sample<Int, Int> { Sample { input, output: @outputs[input] } }
+fn World.is_sample_at(self, sample: Sample<Place, Int>, input_index: Int, path: [Int]) -> Bool {
+  number = @inputs_along(@starts[input_index], path)[path.size]
+  (sample.input.input_index == input_index and sample.input.path == path)
+    and (sample.input.number == number and sample.output == @outputs[number])
+}
 
 // One time that a part failed, with no shorter failing part inside it.
 data Sighting { input_index: Int, lead_up: List<Int>, part: List<Int> }
 
-data Expected { chains: ChainCounts, tallies: List<Tally>, sightings: List<Sighting> }
+data Expected {
+  chains: ChainCounts = ChainCounts {},
+  tallies: List<Tally> = List.filled_by(3, index => Tally { name: "{index}" }),
+  sightings: List<Sighting> = [],
+  // The path that leads to each call of the function.
+  calls: List<List<Int>> = [],
+}
 
 // Counts one chain, or returns false if its last step changed nothing.
 fn World.judge(self, input_index: Int, path: [Int], edit expected: Expected) -> Bool {
@@ -115,6 +136,7 @@ fn World.judge(self, input_index: Int, path: [Int], edit expected: Expected) -> 
   }
 
   if @is_broken(inputs[newest], path[newest..]) { tally.failed += 1 } else { tally.passed += 1 }
+  expected.calls.push(path)
   for from in 0..path.size {
     if @is_broken(inputs[from], path[from..]) and @broken_parts(inputs[from], path[from..]) == 1 {
       expected.sightings.push(Sighting { input_index, lead_up: path[..from], part: path[from..] })
@@ -144,7 +166,7 @@ fn World.visit(self, input_index: Int, path: [Int], max_steps: Int, edit expecte
   }
 }
 
-fn World.expect_failures(self, report: Report<Int, Int>, sightings: [Sighting]) {
+fn World.expect_failures(self, report: Report<Place, Int>, sightings: [Sighting]) {
   groups = sightings.group_by(sighting => sighting.part).values().sorted_by(all => all[0].part.size)
   expect report.failures.size == groups.size
 
@@ -155,33 +177,94 @@ fn World.expect_failures(self, report: Report<Int, Int>, sightings: [Sighting]) 
     expect failure.lead_up == @steps_of(example.lead_up)
     expect (failure.promise.bound, failure.promise.factor) == @promise_of(example.part)
 
-    inputs = @inputs_along(@starts[example.input_index], example.lead_up + example.part)
-    expect failure.before == @sample(inputs[example.lead_up.size])
-    expect failure.after == @sample(inputs[inputs.size - 1])
-    expect @is_broken(failure.before.input, example.part)
-    expect @broken_parts(failure.before.input, example.part) == 1
+    expect @is_sample_at(failure.before, example.input_index, example.lead_up)
+    expect @is_sample_at(failure.after, example.input_index, example.lead_up + example.part)
+    expect @is_broken(failure.before.input.number, example.part)
+    expect @broken_parts(failure.before.input.number, example.part) == 1
   }
 }
 
-test "a run agrees with the model" (world: World) {
-  var expected = Expected {
-    chains: ChainCounts {},
-    tallies: List.filled_by(3, index => Tally { name: "{index}" }),
-    sightings: [],
-  }
-
-  for input_index in 0..world.starts.size { world.visit(input_index, [], 4, edit expected) }
-
+// Runs the real package, and also returns the path to each call of the function.
+fn World.run(self, options: Options) -> (Report<Place, Int>, List<List<Int>>) {
   relations = List.filled_by(3, index => {
-    Relation("{index}", effect_of(world.moves[index].kind), jump(_, world.moves[index].targets))
+    Relation("{index}", effect_of(@moves[index].kind), jump(_, index, @moves[index].targets))
   })
 
-  tolerance = Tolerance { absolute: F64(world.leeway), relative: F64(world.relative_halves) / 2.0 }
-  options = Options { max_steps: 4, tolerance }
-  report = check(relations, world.starts.map(Int), input => Int(world.outputs[input]), options)
-  expect report.chains == expected.chains and report.tallies == expected.tallies
-  expect report.never_applied()
-    == expected.tallies.filter(tally => tally.passed + tally.failed == 0).map(tally => tally.name)
+  inputs =
+    List.filled_by(@starts.size, at => Place { number: @starts[at], input_index: at, path: [] })
+  tolerance = Tolerance { absolute: F64(@leeway), relative: F64(@relative_halves) / 2.0 }
+  var calls = List<List<Int>>()
+  report = check(
+    relations,
+    inputs,
+    place => {
+      calls.push(place.path)
+      Int(@outputs[place.number])
+    },
+    Options { ..options, tolerance },
+  )
 
+  (report, calls)
+}
+
+fn Expected.never_applied(self) -> List<Text> {
+  @tallies.filter(tally => tally.passed + tally.failed == 0).map(tally => tally.name)
+}
+
+test "a run agrees with the model" (world: World) {
+  var expected = Expected {}
+  for input_index in 0..world.starts.size {
+    expected.calls.push([])
+    world.visit(input_index, [], 4, edit expected)
+  }
+
+  (report, calls) = world.run(Options { max_steps: 4 })
+  expect calls == expected.calls
+  expect report.chains == expected.chains and report.tallies == expected.tallies
+  expect report.never_applied() == expected.never_applied()
+  world.expect_failures(report, expected.sightings)
+}
+
+type ChainCount = Int where 1 <= it <= 3
+type ChainLength = Int where 1 <= it <= 8
+
+// The model can't know which step a random chain will take, so it reads that from the run's calls.
+// Nor can it know which others were tried first, so it only has limits for the `unchanged` counts.
+test "a run with random chains agrees with the model" (
+  world: World,
+  random_chains: ChainCount,
+  random_steps: ChainLength,
+  seed: Int,
+) {
+  (report, calls) = world.run(Options { max_steps: 1, random_chains, random_steps, seed })
+  var expected = Expected {}, may_be_unchanged = [0; 3]
+  for input_index, start in world.starts {
+    expected.calls.push([])
+    world.visit(input_index, [], 1, edit expected)
+    for _ in 0..random_chains {
+      var path = List<Int>()
+      while path.size < random_steps {
+        here = world.inputs_along(start, path)[path.size]
+        idle = [0, 1, 2].filter(index => world.moves[index].targets[here] == here)
+        if idle.size == 3 {
+          for edit tally in expected.tallies { tally.unchanged += 1 }
+          break
+        }
+
+        for index in idle { may_be_unchanged[index] += 1 }
+        path.push(calls.get(expected.calls.size)?.last() else panic("a random chain ended early"))
+        expect world.judge(input_index, path, edit expected)
+      }
+    }
+  }
+
+  expect calls == expected.calls and report.chains == expected.chains
+  for index, tally in expected.tallies {
+    unchanged = report.tallies[index].unchanged
+    expect report.tallies[index] == Tally { ..tally, unchanged }
+    expect tally.unchanged <= unchanged <= tally.unchanged + may_be_unchanged[index]
+  }
+
+  expect report.never_applied() == expected.never_applied()
   world.expect_failures(report, expected.sightings)
 }

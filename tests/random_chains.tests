@@ -42,3 +42,57 @@ test "the seed decides every random choice" {
   expect report_for(1) == report_for(1)
   expect report_for(1) != report_for(2)
 }
+
+// These inputs are the steps that were taken, so each call of the function shows a chain.
+fn note(edit steps: List<Int>, step: Int) { steps.push(step) }
+fn note_a_draw(edit steps: List<Int>, edit rng: Rng) { steps.push(rng.below(1 << 60)) }
+fn leave_alone(edit _steps: List<Int>) {}
+
+// Returns the chains of `random_steps` steps that were run, from this many empty inputs.
+fn chains_run(relations: [Relation<List<Int>>], inputs: Size, options: Options) -> List<List<Int>> {
+  var chains = List<List<Int>>()
+  _ = check(relations, List.filled(inputs, List<Int>()), steps => {
+    if steps.size == options.random_steps { chains.push(steps) }
+    0
+  }, options)
+
+  chains
+}
+
+fn three_notes() -> List<Relation<List<Int>>> {
+  List.filled_by(3, step => Relation("note {step}", :keeps, note(_, step)))
+}
+
+// There are 3^60 such chains, so two won't be the same by chance.
+test "every input gets random chains, and no two are alike" (seed: Int) {
+  chains = chains_run(three_notes(), 4, Options { random_chains: 3, random_steps: 60, seed })
+  expect chains.size == 4 * 3 and Set.of(chains).size == chains.size
+}
+
+test "no two inputs or seeds share a random transformation's draws" (seed: i32) {
+  relations = [Relation.random("draw", :keeps, note_a_draw)]
+  draws = [0, 1, 2].flat_map(more => {
+    options = Options { max_steps: 1, random_chains: 2, random_steps: 1, seed: Int(seed) + more }
+    chains_run(relations, 4, options)
+  })
+
+  expect draws.size == 3 * 4 * 3 and Set.of(draws).size == draws.size
+}
+
+// Each pair should come up 300 times, give or take 16. The limits are six times that far out.
+test "each step that applies is as likely as another, whatever came before it" {
+  relations = [Relation("leave alone", :keeps, leave_alone)] + three_notes()
+  options = Options { random_chains: 2700, random_steps: 4, seed: each(0..3) }
+  chains = chains_run(relations, 1, options)
+  for at in 0..3 {
+    pairs = chains.group_by(chain => (chain[at], chain[at + 1]))
+    expect pairs.size == 9 and pairs.all((_, alike) => 200 <= alike.size <= 400)
+  }
+}
+
+test "by default there are no random chains, and one has 20 steps" {
+  relations = [Relation("add 1", :raises, add(_, 1))]
+  expect check(relations, [0], number => number).chains == ChainCounts { passed: 3 }
+  expect check(relations, [0], number => number, Options { random_chains: 1 }).chains
+    == ChainCounts { passed: 3 + 20 }
+}
