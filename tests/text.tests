@@ -1,4 +1,5 @@
-import metamorphic { Amount, NotPassed, Options, Ratio, Relation, Tolerance, check, check_by }
+import metamorphic { Amount, ChainCounts, Effect, NotPassed, Options, Ratio, Relation, Report }
+import metamorphic { Tolerance, check, check_by }
 
 fn add(edit number: Int, more: Int) { number += more }
 fn triple(edit number: Int) { number *= 3 }
@@ -24,6 +25,53 @@ test "a failure shows both inputs, both outputs and the steps between them" {
     """
 }
 
+fn write(edit word: Text, letter: Text) { word.add(letter) }
+
+// With a tolerance of 1, a step of 2 goes unnoticed, but two in a row don't.
+table score(word: Str) -> Int {
+  ">ab"   => 0
+  ">abca" => 4
+  ">cbaa" => 9
+  else    => 2
+}
+
+test "every failure is shown, with its lead-up and its steps in the order they were taken" {
+  relations = [
+    Relation("write a", :keeps, write(_, "a")),
+    Relation("write b", :lowers, write(_, "b")),
+    Relation("write nothing", :raises, write(_, "")),
+    Relation("write c", :scales(Ratio(1)), write(_, "c")),
+    Relation("write no more", :keeps, write(_, "")),
+  ]
+
+  options = Options { max_steps: 4, tolerance: Tolerance { absolute: 1.0 } }
+  report = check(relations, [">"], word => score(word), options)
+  expect "{report}" == """
+    FAILED: 118 chains passed, 2 failed.
+
+    The output should be exactly what it was. This failed 1 time.
+      from:   inputs[0], then write c, then write b, then write a
+      input:  >cba
+      output: 2
+        step: write a (keeps)
+      input:  >cbaa
+      output: 9
+
+    The output should be exactly what it was. This failed 1 time.
+      from:   inputs[0], then write a, then write b
+      input:  >ab
+      output: 0
+        step: write c (scales by 1)
+        step: write a (keeps)
+      input:  >abca
+      output: 4
+
+    Never applied:
+      write nothing
+      write no more
+    """
+}
+
 test "the summary counts the chains that showed nothing" {
   relations = [Relation("add 1", :raises, add(_, 1)), Relation("take 1", :lowers, add(_, -1))]
   expect "{check(relations, [0], number => number, Options { max_steps: 2 })}"
@@ -32,6 +80,19 @@ test "the summary counts the chains that showed nothing" {
   level = [Relation("add 1", :keeps, add(_, 1)), Relation("take 1", :keeps, add(_, -1))]
   expect "{check(level, [0], _ => 9, Options { max_steps: 2 })}"
     == "PASSED: 4 chains passed, 2 came back to the start."
+}
+
+test "the summary gives each count under its own name" {
+  chains = ChainCounts { passed: 1, failed: 2_000, unclaimed: 30_000, circular: 400_000 }
+  report = Report<Int, Int> { failures: [], tallies: [], chains }
+  expect "{report}".ends_with(
+    ": 1 chain passed, 2,000 failed, 30,000 made no claim, 400,000 came back to the start."
+  )
+}
+
+test "each effect has its own words" {
+  effects: List<Effect> = [:keeps, :raises, :lowers, :scales(Ratio(-6, 4))]
+  expect effects.map(effect => "{effect}") == ["keeps", "raises", "lowers", "scales by -3/2"]
 }
 
 test "the user can say how to show what can't be printed" {
