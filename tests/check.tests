@@ -164,3 +164,81 @@ test "the function's own failure stops the run" {
     total(numbers)
   }) fails TooLong { size: 3 }
 }
+
+test "it stops at the first call too, or partway along a random chain" {
+  limit = each(0, 9)
+  var calls = 0
+  expect check(
+    [credit()],
+    [[1], [2]],
+    numbers => {
+      calls += 1
+      if numbers.size > limit { fail TooLong { size: numbers.size } }
+      total(numbers)
+    },
+    Options { random_chains: 2 },
+  ) fails TooLong { .. }
+
+  expect calls == if limit == 0 { 1 } else { 1 + 3 + 9 }
+}
+
+test "relations that share a name are counted apart" {
+  relations = [5, 6].map(number => Relation("add", :keeps, append(_, number)))
+    + [Relation("add", :keeps, drop_zeros)]
+
+  report = check(relations, [[1]], total, Options { max_steps: 1 })
+  expect report.failures.map(failure => (failure.after.output, failure.times)) == [(6, 1), (7, 1)]
+  expect report.tallies.map(tally => (tally.failed, tally.unchanged)) == [(1, 0), (1, 0), (0, 1)]
+  expect report.never_applied() == ["add"]
+}
+
+fn reverse_keys(edit prices: Map<Int, Int>) {
+  prices = Map.of(prices.entry_list().reversed(), entry => (entry.key, entry.value))
+}
+
+test "only reordering a Map isn't a change" {
+  prices = Map.of_pairs([(1, 10), (2, 20)])
+  report = check([Relation("reorder", :keeps, reverse_keys)], [prices], all => all.size)
+  expect report.never_applied() == ["reorder"] and report.chains == ChainCounts {}
+}
+
+fn swap_nan_and_one(edit number: F64) {
+  number = if number.is_nan() { 1.0 } else { 0.0 / 0.0 }
+}
+
+test "a chain that comes back to a NaN isn't a pass either" {
+  report = check([Relation("swap", :keeps, swap_nan_and_one)], [0.0 / 0.0], _ => 7)
+  expect report.chains == ChainCounts { passed: 2, circular: 1 }
+}
+
+type Usd = Decimal(2)
+
+fn raise_price(edit price: Usd, more: Usd) { price += more }
+
+test "a tolerance is the decimal that was written, though its float is a little less" {
+  options = Options { max_steps: 1, tolerance: Tolerance { absolute: 0.3 } }
+  relations = [
+    Relation("just within", :keeps, raise_price(_, 0.60)),
+    Relation("over", :keeps, raise_price(_, 0.61)),
+  ]
+  prices: List<Usd> = [5.00]
+  report = check(relations, prices, price => price, options)
+  expect report.tallies.map(tally => tally.failed) == [0, 1]
+}
+
+test "an undefined output breaks every relation, before its step or after it" {
+  relation = each(
+    reversal(),
+    credit(),
+    debit(),
+    doubling(),
+    Relation("wipe", :scales(Ratio(0)), multiply(_, 0)),
+  )
+  is_before = each(true, false)
+  options = Options { max_steps: 1, tolerance: Tolerance { absolute: 1e300, relative: 9.0 } }
+  report = check([relation], [[1, 2]], numbers => {
+    if (numbers == [1, 2]) == is_before { Amount.undefined } else { Amount.of(0) }
+  }, options)
+
+  expect report.chains == ChainCounts { failed: 1 }
+}
