@@ -1,5 +1,6 @@
 // The number that an output stands for, and the range that its right answer may lie in.
-import ./model { at_most, exact, times }
+import ./model { at_most, distance_goes_both_ways, exact, is_near, is_within, margin_of }
+import ./model { minus, plus, times }
 import ./ratio { Ratio }
 
 // Infinity suits an output such as "there's no route". An undefined amount, like a NaN, compares
@@ -111,9 +112,26 @@ internal fn Slack.new(tolerance: Tolerance) -> Slack {
 internal data Span { low: Amount, high: Amount }
 
 internal fn Slack.around(self, amount: Amount) -> Span {
+  // The span holds every answer that the output is within the tolerance of, and no other.
+  claim every answer: Amount {
+    is_within(answer, result) == is_near(exact(answer), exact(amount), self)
+  }
+
   :finite(value) = amount else return Span { low: amount, high: amount }
   margin = @absolute.add(@relative.mul(value.abs()))
-  Span { low: :finite(value.add(margin.negated())), high: :finite(value.add(margin)) }
+  span = Span { low: :finite(value.add(margin.negated())), high: :finite(value.add(margin)) }
+  prove margin.exact() == margin_of(value.exact(), self)
+  prove exact(span.low) == minus(value.exact(), margin.exact())
+  prove exact(span.high) == plus(value.exact(), margin.exact())
+  prove every answer: Amount {
+    is_within(answer, span) == is_near(exact(answer), exact(amount), self)
+  } by {
+    if answer is :finite(number) {
+      distance_goes_both_ways(number.exact(), value.exact(), margin.exact())
+    }
+  }
+
+  span
 }
 
 internal fn Span.scaled(self, factor: Ratio) -> Span {

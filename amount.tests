@@ -14,6 +14,19 @@ test "every kind of number is measured exactly" {
 
 fn is_seven(amount: Amount) -> Bool { amount == fraction(7) }
 
+type Whole = Decimal(0)
+type Fine = Decimal(18)
+
+test "a Decimal is measured by its own number of places" (units: Int) {
+  expect Amount.of(Whole.units(units)) == fraction(units)
+  expect Amount.of(Fine.units(units)) == fraction(units, 1_000_000_000_000_000_000)
+}
+
+test "an F32 keeps its exact value, and its infinities and NaN" {
+  expect F32(0.1).amount() == fraction(13_421_773, 1 << 27)
+  expect F32(-F64.infinity()).amount() == :minus_infinity and F32(0.0 / 0.0).amount() == :undefined
+}
+
 test "amounts are ordered as floats are, even infinities and NaN" {
   numbers = [-F64.infinity(), -2.5, -0.0, 0.0, 1e300, F64.infinity(), 0.0 / 0.0]
   for a in numbers {

@@ -1,6 +1,6 @@
 // What the package's claims mean, in plain arithmetic. Nothing here is compiled, and none of it
 // calls the code that it describes.
-import ./amount { Amount, Span }
+import ./amount { Amount, Slack, Span }
 import ./promise { Effect }
 
 // The infinities are 1/0 and -1/0, and an undefined amount is 0/0.
@@ -33,6 +33,36 @@ internal spec fn times(a: Fraction, factor: Fraction) -> Fraction {
 
   if factor.top == 0 { return factor }
   Fraction { top: if (a.top > 0) == (factor.top > 0) { 1 } else { -1 }, bottom: 0 }
+}
+
+internal spec fn is_same(a: Fraction, b: Fraction) -> Bool { at_most(a, b) and at_most(b, a) }
+
+// These three are for finite numbers.
+internal spec fn plus(a: Fraction, b: Fraction) -> Fraction {
+  Fraction { top: a.top * b.bottom + b.top * a.bottom, bottom: a.bottom * b.bottom }
+}
+
+internal spec fn minus(a: Fraction, b: Fraction) -> Fraction {
+  Fraction { top: a.top * b.bottom - b.top * a.bottom, bottom: a.bottom * b.bottom }
+}
+
+internal spec fn magnitude(a: Fraction) -> Fraction {
+  Fraction { top: max(a.top, -a.top), bottom: a.bottom }
+}
+
+// Whether an output is within the tolerance of an answer. An infinity is only near itself, and an
+// undefined amount is near nothing.
+internal spec fn is_near(answer: Fraction, output: Fraction, slack: Slack) -> Bool {
+  if answer.bottom == 0 or output.bottom == 0 { return is_same(answer, output) }
+  at_most(magnitude(minus(answer, output)), margin_of(output, slack))
+}
+
+internal spec fn margin_of(output: Fraction, slack: Slack) -> Fraction {
+  plus(slack.absolute.exact(), times(slack.relative.exact(), magnitude(output)))
+}
+
+internal spec fn is_within(answer: Amount, span: Span) -> Bool {
+  at_most(exact(span.low), exact(answer)) and at_most(exact(answer), exact(span.high))
 }
 
 // The product of a chain's factors.
@@ -81,4 +111,11 @@ internal proof fn no_claim_spreads(effects: [Effect], start: Int) {
   claim if makes_claim(effects) { makes_claim(effects[start..]) }
 
   if start > 0 { no_claim_spreads(effects[1..], start - 1) }
+}
+
+internal proof fn distance_goes_both_ways(a: Fraction, center: Fraction, margin: Fraction) {
+  require a.bottom > 0, center.bottom > 0, margin.bottom > 0
+
+  claim at_most(magnitude(minus(a, center)), margin)
+    == (at_most(minus(center, margin), a) and at_most(a, plus(center, margin)))
 }

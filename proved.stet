@@ -1,7 +1,8 @@
 // Laws that say the model is right, in terms of what the user said about each single step. This
 // file is only here for its proofs, and users can't import it.
 import ./amount { Amount, Span }
-import ./model { Fraction, at_most, exact, factor_of, is_broken, is_defined, pulls, times }
+import ./model { Fraction, at_most, exact, factor_of, is_broken, is_defined, is_same, is_within }
+import ./model { pulls, times }
 import ./promise { Effect }
 
 // What each effect means for one step.
@@ -14,16 +15,10 @@ spec fn obeys(effect: Effect, before: Fraction, after: Fraction) -> Bool {
   }
 }
 
-spec fn is_same(a: Fraction, b: Fraction) -> Bool { at_most(a, b) and at_most(b, a) }
-
 // There's one answer for the chain's first input, and one for after each step.
 spec fn obeys_every_step(effects: [Effect], answers: [Amount]) -> Bool {
   answers.size == effects.size + 1
     and every i in 0..effects.size { obeys(effects[i], exact(answers[i]), exact(answers[i + 1])) }
-}
-
-spec fn is_within(answer: Amount, span: Span) -> Bool {
-  at_most(exact(span.low), exact(answer)) and at_most(exact(answer), exact(span.high))
 }
 
 // If the right answers obey each step, and the outputs are within the tolerance of them, then the
@@ -110,4 +105,17 @@ proof fn scaling_twice(a: Fraction, first: Fraction, second: Fraction) {
   require is_defined(a), first.bottom > 0, second.bottom > 0
 
   claim is_same(times(times(a, first), second), times(a, times(first, second)))
+}
+
+// A whole number of any type is measured as just that number.
+pub proof fn integers_are_measured_exactly() {
+  claim every n: Int { exact(Amount.of(n)) == Fraction { top: n, bottom: 1 } }
+  claim every n: i8 { exact(Amount.of(n)) == Fraction { top: n, bottom: 1 } }
+  claim every n: i16 { exact(Amount.of(n)) == Fraction { top: n, bottom: 1 } }
+  claim every n: i32 { exact(Amount.of(n)) == Fraction { top: n, bottom: 1 } }
+  claim every n: i128 { exact(Amount.of(n)) == Fraction { top: n, bottom: 1 } }
+  claim every n: u8 { exact(Amount.of(n)) == Fraction { top: n, bottom: 1 } }
+  claim every n: u16 { exact(Amount.of(n)) == Fraction { top: n, bottom: 1 } }
+  claim every n: u32 { exact(Amount.of(n)) == Fraction { top: n, bottom: 1 } }
+  claim every n: u64 { exact(Amount.of(n)) == Fraction { top: n, bottom: 1 } }
 }

@@ -27,6 +27,8 @@ fn divide_exactly(number: Integer, divisor: Integer) -> Integer {
 pub fn Ratio.new(top: i128, bottom: Int = 1) -> Ratio {
   require bottom > 0
 
+  claim result.exact() == Fraction { top, bottom }
+
   Ratio { top: Integer.from_i128(top), bottom: Integer.from_int(bottom) }
 }
 
