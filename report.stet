@@ -58,6 +58,9 @@ pub fn Report.verdict(self) -> Verdict {
 
 // Returns the names of the transformations that never changed an input.
 pub fn Report.never_applied(self) -> List<Text> {
+  claim result
+    == @tallies.filter(tally => tally.passed <= 0 and tally.failed <= 0).map(tally => tally.name)
+
   @tallies.filter(tally => not tally.has_applied()).map(tally => tally.name)
 }
 

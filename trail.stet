@@ -64,6 +64,7 @@ internal type Trail {
 }
   claim @spans.size == @effects.size + 1 and @clean_from.size == @spans.size
   claim every end, from in @clean_from { from <= end and is_clean(@effects, @spans, from, end) }
+  claim every end, from in @clean_from { from == 0 or not is_clean(@effects, @spans, 0, end) }
 
 // Whether there's no failing part among the steps `from..to`.
 spec fn is_clean(effects: [Effect], spans: [Span], from: Int, to: Int) -> Bool {
@@ -74,6 +75,7 @@ spec fn is_clean(effects: [Effect], spans: [Span], from: Int, to: Int) -> Bool {
 
 internal fn Trail.new(take first: Span) -> Trail {
   claim not result.has_failed()
+  claim result.effects.size == 0 and identical(result.spans, [old first])
 
   Trail { effects: [], spans: [first], clean_from: [0] }
 }
@@ -91,7 +93,14 @@ internal fn Trail.push(edit self, take effect: Effect, take output: Span) -> Fin
       and is_broken(@effects[found.start..], @spans[found.start], @spans[size])
       and is_clean(@effects, @spans, found.start + 1, size)
       and is_clean(@effects, @spans, found.start, size - 1)
+      and found.promise.describes(@effects[found.start..])
   }
+
+  // A step that fails by itself is always the part that's found, even after earlier failures.
+  claim (result is :broken(found) and found.start == size - 1)
+    == is_broken(@effects[size - 1..], @spans[size - 1], @spans[size])
+
+  claim if not @has_failed() { (result is :held) == makes_claim(@effects) }
 
   claim @has_failed() == ((old self).has_failed() or result is :broken(_))
 
@@ -105,13 +114,17 @@ internal fn Trail.push(edit self, take effect: Effect, take output: Span) -> Fin
 
 // Goes back to how it was after this many steps.
 internal fn Trail.rewind(edit self, steps: Size) {
+  spec kept = min(steps, (old @effects).size)
+
+  claim identical(@effects, (old @effects)[..kept]) and identical(@spans, (old @spans)[..=kept])
+
   @effects.truncate(steps)
   @spans.truncate(steps + 1)
   @clean_from.truncate(steps + 1)
 }
 
 internal fn Trail.has_failed(self) -> Bool {
-  claim if not result { is_clean(@effects, @spans, 0, @effects.size) }
+  claim result == not is_clean(@effects, @spans, 0, @effects.size)
 
   @clean_from[@effects.size] > 0
 }
