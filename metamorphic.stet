@@ -53,6 +53,8 @@ pub fn check<Input: Owned + Copy + Equal, Output: Owned + Copy + Measured, E>(
   function: fn(Input) -> Output fails E,
   options: Options = Options {},
 ) -> Report<Input, Output> fails E {
+  claim if succeeds { result.is_consistent() }
+
   check_by(relations, inputs, function, output => Amount.of(output), options)
 }
 
@@ -65,12 +67,18 @@ pub fn check_by<Input: Owned + Copy + Equal, Output: Owned + Copy, E>(
   measure: fn(Output) -> Amount,
   options: Options = Options {},
 ) -> Report<Input, Output> fails E {
+  claim if succeeds { result.is_consistent() }
+
   var run = Walk<Input, Output>.new(copy relations, Slack(options.tolerance))
   for index, input in inputs {
+    invariant run.is_consistent()
+
     rng = random.stream(options.seed, index)
     var chain = run.start(index, input, rng, each => measured(function(each), measure))
     run.run_every_chain(edit chain, options.max_steps, each => measured(function(each), measure))
     for _ in 0..options.random_chains {
+      invariant run.is_running(chain)
+
       run.run_random_chain(
         edit chain,
         options.random_steps,

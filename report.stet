@@ -19,6 +19,11 @@ pub data Failure<Input: Owned, Output: Owned> {
   times: Int,
 }
 
+// Whether a failure has steps, and holds the promise that they make together.
+internal spec fn Failure.is_about_its_steps(self) -> Bool {
+  @steps.size > 0 and @promise.describes(@steps.map(step => step.effect))
+}
+
 // How one relation did as a single step, wherever in a chain it was tried.
 pub data Tally { name: Text, passed: Int = 0, failed: Int = 0, unchanged: Int = 0 }
 
@@ -39,6 +44,12 @@ pub data Report<Input: Owned, Output: Owned> {
   // These are in the order of the relations.
   tallies: List<Tally>,
   chains: ChainCounts,
+}
+
+// Whether a report shows a failure just when it counts a failed chain, each with its right promise.
+internal spec fn Report.is_consistent(self) -> Bool {
+  (@failures.size > 0) == (@chains.failed > 0)
+    and every failure in @failures { failure.is_about_its_steps() }
 }
 
 // A run is incomplete if nothing failed, but there were no relations or one never applied.

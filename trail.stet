@@ -56,8 +56,8 @@ fn judge_newest(effects: [Effect], spans: [Span], earliest: Size) -> Finding {
 
 // The effects and outputs along a chain. Each list but `effects` also has an item for the start.
 internal type Trail {
-  effects: List<Effect>,
-  spans: List<Span>,
+  internal readonly effects: List<Effect>,
+  internal readonly spans: List<Span>,
   // A part that starts before this index, and ends at a later step, has a failing part inside it.
   // It isn't judged, since it would only repeat that failure with more steps around it.
   clean_from: List<Size>,

@@ -30,10 +30,33 @@ internal type Walk<Input: Owned + Copy + Equal, Output: Owned + Copy> {
   failures: Map<List<Int>, Failure<Input, Output>> = Map(),
 }
 
+// Whether the chain's steps, calls and judged effects line up.
+spec fn Walk.follows(self, chain: Chain<Input, Output>) -> Bool {
+  chain.samples.size == chain.path.size + 1
+    and chain.trail.effects.size == chain.path.size
+    and every at, index in chain.path {
+      0 <= index < @relations.size and identical(chain.trail.effects[at], @relations[index].effect)
+    }
+}
+
+// Whether the results so far would make a consistent report.
+internal spec fn Walk.is_consistent(self) -> Bool {
+  @chains.failed >= 0
+    and (@failures.size > 0) == (@chains.failed > 0)
+    and every _, failure in @failures { failure.is_about_its_steps() }
+}
+
+// What holds between one step and the next. If the chain has failed, that's been recorded.
+internal spec fn Walk.is_running(self, chain: Chain<Input, Output>) -> Bool {
+  @follows(chain) and @is_consistent() and (@failures.size > 0 or not chain.trail.has_failed())
+}
+
 internal fn Walk.new(
   take relations: List<Relation<Input>>,
   take slack: Slack,
 ) -> Walk<Input, Output> {
+  claim result.is_consistent()
+
   tallies = relations.map(relation => Tally { name: relation.name })
   Walk { relations, slack, tallies }
 }
@@ -46,6 +69,8 @@ internal fn Walk.start<Input: Owned + Copy + Equal, Output: Owned + Copy, E>(
   take rng: Rng,
   call: fn(Input) -> (Output, Amount) fails E,
 ) -> Chain<Input, Output> fails E {
+  claim if succeeds and @is_consistent() { @is_running(result) }
+
   (output, amount) = call(input)
   trail = Trail(@slack.around(amount))
   Chain { input_index, path: [], samples: [Sample { input, output }], trail, rng }
@@ -58,8 +83,14 @@ internal fn Walk.run_every_chain<Input: Owned + Copy + Equal, Output: Owned + Co
   max_steps: Int,
   call: fn(Input) -> (Output, Amount) fails E,
 ) fails E {
+  proved require @is_running(chain)
+
+  claim if succeeds { @is_running(chain) }
+
   var next = 0
   loop {
+    invariant @is_running(chain)
+
     if next < @relations.size and chain.path.size < max_steps {
       next = if @try_step(edit chain, next, call) { 0 } else { next + 1 }
     } else {
@@ -77,10 +108,18 @@ internal fn Walk.run_random_chain<Input: Owned + Copy + Equal, Output: Owned + C
   steps: Int,
   call: fn(Input) -> (Output, Amount) fails E,
 ) fails E {
+  proved require @is_running(chain)
+
+  claim if succeeds { @is_running(chain) }
+
   var order = List.filled_by(@relations.size, index => index)
   for taken in 0..steps {
+    invariant @is_running(chain)
+
     chain.rng.shuffle(edit order)
     for index in order {
+      invariant @is_running(chain)
+
       if @try_step(edit chain, index, call) { break }
     }
 
@@ -97,6 +136,10 @@ fn Walk.try_step<Input: Owned + Copy + Equal, Output: Owned + Copy, E>(
   index: Int,
   call: fn(Input) -> (Output, Amount) fails E,
 ) -> Bool fails E {
+  proved require @is_running(chain)
+
+  claim if succeeds { @is_running(chain) }
+
   newest = chain.path.size
   input = @relations[index].apply(chain.samples[newest].input, edit chain.rng) else {
     @tallies[index].unchanged += 1
@@ -131,6 +174,13 @@ fn Walk.try_step<Input: Owned + Copy + Equal, Output: Owned + Copy, E>(
 
 // One bug breaks many chains, so only one example is kept for each sequence of steps.
 fn Walk.record(edit self, chain: Chain<Input, Output>, found: Break) {
+  proved require @follows(chain) and found.start < chain.path.size
+  proved require found.promise.describes(chain.trail.effects[found.start..])
+  proved require every _, failure in @failures { failure.is_about_its_steps() }
+
+  claim @failures.size > 0 and every _, failure in @failures { failure.is_about_its_steps() }
+  claim identical(self, Walk { ..old self, failures: @failures })
+
   part = copy chain.path[found.start..]
   var times = 1
   if edit @failures.get(part) is some(known) {
@@ -157,6 +207,10 @@ fn Walk.steps_of(self, path: [Int]) -> List<Step> {
 }
 
 internal fn Walk.finish(take self) -> Report<Input, Output> {
+  proved require @is_consistent()
+
+  claim result.is_consistent()
+
   var failures = @failures.values()
   failures.sort_by(failure => failure.steps.size)
   Report { failures, tallies: @tallies, chains: @chains }
