@@ -1,9 +1,11 @@
 // Laws that say the model is right, in terms of what the user said about each single step. This
 // file is only here for its proofs, and users can't import it.
+import random { Rng }
 import ./amount { Amount, Span }
 import ./model { Fraction, at_most, exact, factor_of, is_broken, is_defined, is_same, is_within }
 import ./model { pulls, times }
 import ./promise { Effect }
+import ./relation { Relation }
 
 // What each effect means for one step.
 spec fn obeys(effect: Effect, before: Fraction, after: Fraction) -> Bool {
@@ -118,4 +120,14 @@ pub proof fn integers_are_measured_exactly() {
   claim every n: u16 { exact(Amount.of(n)) == Fraction { top: n, bottom: 1 } }
   claim every n: u32 { exact(Amount.of(n)) == Fraction { top: n, bottom: 1 } }
   claim every n: u64 { exact(Amount.of(n)) == Fraction { top: n, bottom: 1 } }
+}
+
+fn set_to(edit number: Int, target: Int) { number = target }
+
+// A transformation applies just when it changes its input, and what it made is what's run next.
+pub fn a_change_always_applies(input: Int, target: Int, edit rng: Rng) -> Bool {
+  claim result
+
+  next = Relation("set", :keeps, set_to(_, target)).apply(input, edit rng)
+  if target == input { next is none } else { next == target }
 }

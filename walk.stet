@@ -1,6 +1,7 @@
 // Runs the function under test along chains, and keeps the results.
 import random { Rng }
 import ./amount { Amount, Slack }
+import ./model { is_broken, is_mixed, makes_claim }
 import ./relation { Relation, differ }
 import ./report { ChainCounts, Failure, Report, Sample, Step, Tally }
 import ./trail { Break, Finding, Trail }
@@ -13,6 +14,15 @@ internal type Chain<Input: Owned, Output: Owned> {
   samples: List<Sample<Input, Output>>,
   trail: Trail,
   rng: Rng,
+}
+
+spec fn Chain.shows_something<Input: Owned + Equal, Output: Owned>(self) -> Bool {
+  makes_claim(@trail.effects) and differ(@samples[0].input, @samples[@path.size].input)
+}
+
+spec fn Chain.is_last_step_broken(self) -> Bool {
+  last = @path.size - 1
+  is_broken(@trail.effects[last..], @trail.spans[last], @trail.spans[last + 1])
 }
 
 fn Chain.rewind(edit self, steps: Size) {
@@ -37,6 +47,15 @@ spec fn Walk.follows(self, chain: Chain<Input, Output>) -> Bool {
     and every at, index in chain.path {
       0 <= index < @relations.size and identical(chain.trail.effects[at], @relations[index].effect)
     }
+}
+
+// Whether these are the steps along a path, in order.
+spec fn Walk.names_steps(self, steps: [Step], path: [Int]) -> Bool {
+  steps.size == path.size and every at, index in path {
+    0 <= index < @relations.size
+      and steps[at].name == @relations[index].name
+      and identical(steps[at].effect, @relations[index].effect)
+  }
 }
 
 // Whether the results so far would make a consistent report.
@@ -138,7 +157,49 @@ fn Walk.try_step<Input: Owned + Copy + Equal, Output: Owned + Copy, E>(
 ) -> Bool fails E {
   proved require @is_running(chain)
 
+  spec before = (old chain).path.size
+
   claim if succeeds { @is_running(chain) }
+  claim if succeeds {
+    chain.path == (old chain).path + if result { [index] } else { [] }
+  }
+
+  // A step that leaves the input unchanged is never taken, and counts for nothing.
+  claim if succeeds and result {
+    chain.samples[before + 1].input != chain.samples[before].input
+  }
+
+  claim if succeeds and not result {
+    @chains == old @chains and identical(@failures, old @failures)
+  }
+
+  // Nothing is blamed unless a part of the chain is broken. A chain passes just when it made a
+  // claim, no part of it is broken, and it ended somewhere new.
+  claim if succeeds and result {
+    if chain.trail.has_failed() {
+      @chains == ChainCounts { ..old @chains, failed: @chains.failed }
+        and @chains.failed == old @chains.failed + 1
+    } else {
+      @chains.failed == old @chains.failed
+        and identical(@failures, old @failures)
+        and @chains.passed == old @chains.passed + if chain.shows_something() { 1 } else { 0 }
+    }
+  }
+
+  // A chain that both raises and lowers is never a pass.
+  claim if succeeds and is_mixed(chain.trail.effects) { @chains.passed == old @chains.passed }
+
+  // Only this relation is credited or blamed, and only for a step that it took.
+  claim if succeeds {
+    every at, tally in old @tallies {
+      @tallies[at].passed
+          == tally.passed
+            + (if result and at == index and not chain.is_last_step_broken() { 1 } else { 0 })
+        and @tallies[at].failed
+          == tally.failed
+            + (if result and at == index and chain.is_last_step_broken() { 1 } else { 0 })
+    }
+  }
 
   newest = chain.path.size
   input = @relations[index].apply(chain.samples[newest].input, edit chain.rng) else {
@@ -180,6 +241,23 @@ fn Walk.record(edit self, chain: Chain<Input, Output>, found: Break) {
 
   claim @failures.size > 0 and every _, failure in @failures { failure.is_about_its_steps() }
   claim identical(self, Walk { ..old self, failures: @failures })
+
+  // The part has an example. It's this one, unless one with no longer a lead-up was already kept.
+  claim @failures.get(chain.path[found.start..]) is some(kept)
+    and if (old @failures).get(chain.path[found.start..]) is some(known)
+        and known.lead_up.size <= found.start {
+          identical(kept, Failure { ..known, times: kept.times })
+        } else {
+          identical(kept.before, chain.samples[found.start])
+            and identical(kept.after, chain.samples[chain.path.size])
+            and kept.input_index == chain.input_index
+            and @names_steps(kept.lead_up, chain.path[..found.start])
+            and @names_steps(kept.steps, chain.path[found.start..])
+        }
+
+  claim every other, known in old @failures {
+    other == chain.path[found.start..] or identical(@failures.get(other), some(known))
+  }
 
   part = copy chain.path[found.start..]
   var times = 1
