@@ -131,3 +131,12 @@ pub fn a_change_always_applies(input: Int, target: Int, edit rng: Rng) -> Bool {
   next = Relation("set", :keeps, set_to(_, target)).apply(input, edit rng)
   if target == input { next is none } else { next == target }
 }
+
+fn leave_alone(edit _number: F64) {}
+
+// One that touches nothing never applies, even to a NaN, which isn't equal to itself.
+pub fn no_change_never_applies(input: F64, edit rng: Rng) -> Bool {
+  claim result
+
+  Relation("leave alone", :keeps, leave_alone).apply(input, edit rng) is none
+}

@@ -34,7 +34,7 @@ internal fn Relation.apply<Input: Owned + Copy + Equal>(
   input: Input,
   edit rng: Rng,
 ) -> Input? {
-  claim if result is some(changed) { changed != input }
+  claim if result is some(changed) { changed != input and not identical(changed, input) }
 
   var next = copy input
   match @transform {
@@ -47,4 +47,9 @@ internal fn Relation.apply<Input: Owned + Copy + Equal>(
 
 // A value that holds a NaN isn't equal even to itself, so `!=` alone would take it for changed when
 // nothing had touched it. Two such values can't be told apart, so they don't count as different.
-internal fn differ<Input: Equal>(a: Input, b: Input) -> Bool { a != b and (a == a or b == b) }
+internal fn differ<Input: Equal>(a: Input, b: Input) -> Bool {
+  claim if a == b or identical(a, b) { not result }
+  claim if a != b and (a == a or b == b) { result }
+
+  a != b and (a == a or b == b)
+}

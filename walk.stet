@@ -16,6 +16,7 @@ internal type Chain<Input: Owned, Output: Owned> {
   rng: Rng,
 }
 
+// Whether comparing the chain's two ends says anything about the function.
 spec fn Chain.shows_something<Input: Owned + Equal, Output: Owned>(self) -> Bool {
   makes_claim(@trail.effects) and differ(@samples[0].input, @samples[@path.size].input)
 }
@@ -167,6 +168,7 @@ fn Walk.try_step<Input: Owned + Copy + Equal, Output: Owned + Copy, E>(
   // A step that leaves the input unchanged is never taken, and counts for nothing.
   claim if succeeds and result {
     chain.samples[before + 1].input != chain.samples[before].input
+      and not identical(chain.samples[before + 1].input, chain.samples[before].input)
   }
 
   claim if succeeds and not result {
