@@ -52,6 +52,16 @@ test "every input is run, however many there are" {
   expect report.failures.map(failure => failure.input_index) == [299]
 }
 
+test "every chain is run, however long they are or however many relations there are" {
+  relations = List.filled_by(40, number => Relation("add {number}", :raises, append(_, number)))
+  expect check(relations, [[1]], total, Options { max_steps: 2 }).chains
+    == ChainCounts { passed: 40 + 40 * 40 }
+  expect check(relations[..2], [[1]], total, Options { max_steps: 9 }).chains
+    == ChainCounts { passed: 2.pow(10) - 2 }
+  expect check(relations[..1], [[1]], total, Options { max_steps: 100 }).chains
+    == ChainCounts { passed: 100 }
+}
+
 test "a failure's example is the first of those with the shortest lead-up" {
   // Adding 5 fails from each total over 12. The first two inputs have to work their way there.
   inputs: List<List<Int>> = [[6], [11], [20], [30], [6]]

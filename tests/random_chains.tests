@@ -41,6 +41,7 @@ fn report_for(seed: Int) -> Text {
 test "the seed decides every random choice" {
   expect report_for(1) == report_for(1)
   expect report_for(1) != report_for(2)
+  expect Options {}.seed == 0
 }
 
 // These inputs are the steps that were taken, so each call of the function shows a chain.
@@ -88,6 +89,17 @@ test "each step that applies is as likely as another, whatever came before it" {
     pairs = chains.group_by(chain => (chain[at], chain[at + 1]))
     expect pairs.size == 9 and pairs.all((_, alike) => 200 <= alike.size <= 400)
   }
+}
+
+// A step is missing from the last 1,500 by chance less than once in 10^14 runs.
+test "a long chain runs to its end, and is still choosing from every relation there" {
+  relations = List.filled_by(
+    40,
+    step => Relation("note {step}", if step % 2 == 0 { :raises } else { :lowers }, note(_, step)),
+  )
+  [chain] = chains_run(relations, 1, Options { max_steps: 1, random_chains: 1, random_steps: 2000 })
+    else panic("one chain was asked for")
+  expect Set.of(chain.last_items(1500)).size == 40
 }
 
 test "by default there are no random chains, and one has 20 steps" {

@@ -88,6 +88,21 @@ test "the summary gives each count under its own name" {
   expect "{report}".ends_with(
     ": 1 chain passed, 2,000 failed, 30,000 made no claim, 400,000 came back to the start."
   )
+
+  ones = ChainCounts { failed: 1, unclaimed: 1, circular: 1 }
+  expect "{Report { ..report, chains: ones }}".ends_with(
+    ": 0 chains passed, 1 failed, 1 made no claim, 1 came back to the start."
+  )
+}
+
+test "a long report leaves nothing out" {
+  failing = List.filled_by(120, at => Relation("fails {at}", :keeps, add(_, at + 1)))
+  idle = List.filled_by(120, at => Relation("idle {at}", :keeps, add(_, 0)))
+  lines = "{check(failing + idle, [0], number => number, Options { max_steps: 1 })}".lines()
+    .map(line => Text(line))
+  expect lines.filter(line => line.contains("step: "))
+    == failing.map(each => "    step: {each.name} (keeps)")
+  expect lines.last_items(121) == ["Never applied:"] + idle.map(each => "  {each.name}")
 }
 
 test "each effect has its own words" {
@@ -123,6 +138,7 @@ test "only a run that passed gets through require_pass" {
   }
 
   check(relations, [0], number => number).require_pass() catch problem {
+    expect problem.verdict == :incomplete
     expect "{problem}" == "INCOMPLETE: 0 chains passed.\n\nNever applied:\n  triple"
     return
   }
