@@ -121,6 +121,8 @@ internal fn Slack.around(self, amount: Amount) -> Span {
   margin = @absolute.add(@relative.mul(value.abs()))
   span = Span { low: :finite(value.add(margin.negated())), high: :finite(value.add(margin)) }
   prove margin.exact() == margin_of(value.exact(), self)
+
+  // The span's two ends are the output minus and plus that margin.
   prove exact(span.low) == minus(value.exact(), margin.exact())
   prove exact(span.high) == plus(value.exact(), margin.exact())
   prove every answer: Amount {

@@ -77,8 +77,6 @@ pub fn check_by<Input: Owned + Copy + Equal, Output: Owned + Copy, E>(
     var chain = run.start(index, input, rng, each => measured(function(each), measure))
     run.run_every_chain(edit chain, options.max_steps, each => measured(function(each), measure))
     for _ in 0..options.random_chains {
-      invariant run.is_running(chain)
-
       run.run_random_chain(
         edit chain,
         options.random_steps,

@@ -109,8 +109,6 @@ internal fn Walk.run_every_chain<Input: Owned + Copy + Equal, Output: Owned + Co
 
   var next = 0
   loop {
-    invariant @is_running(chain)
-
     if next < @relations.size and chain.path.size < max_steps {
       next = if @try_step(edit chain, next, call) { 0 } else { next + 1 }
     } else {
@@ -138,8 +136,6 @@ internal fn Walk.run_random_chain<Input: Owned + Copy + Equal, Output: Owned + C
 
     chain.rng.shuffle(edit order)
     for index in order {
-      invariant @is_running(chain)
-
       if @try_step(edit chain, index, call) { break }
     }
 
