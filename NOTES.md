@@ -23,4 +23,6 @@
 - Scaling by zero must give zero, even from an infinite output. A tolerance doesn't widen an infinite one.
 - A tolerance is read as the decimal that was written, so 0.3 is exactly three tenths.
 - Of several failures with the same steps, the example is the first of those closest to one of the user's inputs.
+- Failures with equally many steps are listed in the order that they were first seen.
+- Each step of a random chain is equally likely to be any relation that applies there. Each input has its own stream of random choices, so equal inputs get different random chains.
 - Relations may share a name, and are still counted apart.

@@ -92,19 +92,50 @@ add up along a chain, so a drift that's too small for one step to show is caught
 - `"{report}"` is the text above. `text_with(show_input, show_output)` is for values that don't print.
 
 ## What's proved
-These are about a chain's outputs once they've been measured and widened by the tolerance.
+**Judging a chain,** from its measured outputs:
 - If the right answers obey each step, and the outputs are within the tolerance of them, no part of
-  the chain fails.
-- With no tolerance, a step that doesn't do what you said always fails. If a chain hasn't failed,
-  every part of it kept its promise.
+  the chain fails. The tolerance lets in every answer that's that close to an output, and no other.
+- With no tolerance, a step that doesn't do what you said always fails. A chain has failed just when
+  some part of it broke its promise.
 - A chain that mixes raising with lowering makes no claim about its ends.
 - The part that's found does fail, and no shorter part inside it does.
 
-Also, a transformation only applies if its result isn't `==` to its input. And `require_pass`
-succeeds exactly when the report has no failures, has a relation, and shows that each one applied. Those
-two are generic, and were each proved for one sample type, and not for yours. That a transformation
-which does change its input applies is only tested.
+Integers of every type are measured exactly. Measuring a float or a Decimal, and reading the
+tolerance's two floats as decimals, are only tested.
 
-The rest is only tested: measuring numbers, widening by the tolerance, choosing and running the
-chains, filling in the report's failures and counts, and its text. The tests compare whole runs with
-a slow model. Panics aren't ruled out, and one in your function ends the run.
+**Counting each step** of a run:
+- A transformation whose result is `==` to its input, or is the very same value with a NaN in it,
+  adds no step and counts as no pass. That one which does change its input applies is proved for
+  setting an Int, and otherwise tested.
+- A chain is counted as failed just when a part of it is broken. It's counted as passed just when
+  none is, it makes a claim, and it ends on a different input than it began with.
+- A relation is only credited or blamed for a step that it took, by whether that step alone held.
+- When a failing part is recorded, its example gets the inputs and outputs at that part's two ends,
+  and its steps and lead-up in order, unless an example with no longer a lead-up is already kept.
+
+That the outputs which are judged and shown are the ones that your function returned for those
+inputs, that every failing part gets recorded, and that the counts and examples reach the report as
+they were made, are only tested.
+
+**The report** that `check` or `check_by` returns:
+- It has a failure just when it counts a failed chain.
+- Each failure has at least one step, and holds the promise of all its steps together. So none is
+  for a chain that mixes raising with lowering.
+- `never_applied()` names every relation whose tally has no pass and no failure, and no other.
+- `require_pass` succeeds just when the report has no failures, has a relation, and shows that each
+  one applied.
+
+The code for steps and reports is generic. It was proved for sample types and functions, and not for
+yours.
+
+## What's only tested
+The proofs don't say which chains are run, so they'd hold for a run that tried nothing. These are
+tested, by examples and by comparing whole runs with a slow model (tests/model.tests):
+- Every chain up to `max_steps` is run from every input, with the tolerance that you gave.
+- Every input gets its random chains, from a stream of its own, and their steps are evenly chosen.
+- The order of the failures and tallies, each failure's `times`, and the counts of steps that
+  changed nothing and of chains that made no claim or came back to the start.
+- The report's text, and that a failure of your function stops the run.
+
+A `Ratio`'s bottom, a `Tolerance` and the lengths in `Options` are checked at run time, and one
+that's out of range panics. Other panics aren't ruled out, and one in your function ends the run.
