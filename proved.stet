@@ -122,13 +122,13 @@ pub proof fn integers_are_measured_exactly() {
   claim every n: u64 { exact(Amount.of(n)) == Fraction { top: n, bottom: 1 } }
 }
 
-fn set_to(edit number: Int, target: Int) { number = target }
+fn set_to<Input: Owned + Copy>(edit input: Input, target: Input) { input = target }
 
 // A transformation applies just when it changes its input, and what it made is what's run next.
 pub fn a_change_always_applies(input: Int, target: Int, edit rng: Rng) -> Bool {
   claim result
 
-  next = Relation("set", :keeps, set_to(_, target)).apply(input, edit rng)
+  next = Relation<Int>("set", :keeps, set_to(_, target)).apply(input, edit rng)
   if target == input { next is none } else { next == target }
 }
 
@@ -139,4 +139,25 @@ pub fn no_change_never_applies(input: F64, edit rng: Rng) -> Bool {
   claim result
 
   Relation("leave alone", :keeps, leave_alone).apply(input, edit rng) is none
+}
+
+// Equal numbers are the same number, and so are two NaNs.
+spec fn is_same_number(a: F64, b: F64) -> Bool { a == b or identical(a, b) }
+
+// A change to a list of floats applies, whatever NaNs the list holds, and nothing else does.
+pub fn applies_to_floats(input: List<F64>, target: List<F64>, edit rng: Rng) -> Bool {
+  claim (not result)
+    == (input.size == target.size
+      and every at, number in input { is_same_number(number, target[at]) })
+
+  relation = Relation<List<F64>>("set", :keeps, set_to(_, target))
+  relation.apply(input, edit rng) is not none
+}
+
+// The same goes for a Map, even if only the order of its entries is new.
+pub fn applies_to_map(input: Map<Int, Int>, target: Map<Int, Int>, edit rng: Rng) -> Bool {
+  claim result == (input.entry_list() != target.entry_list())
+
+  relation = Relation<Map<Int, Int>>("set", :keeps, set_to(_, target))
+  relation.apply(input, edit rng) is not none
 }

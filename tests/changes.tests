@@ -33,3 +33,63 @@ test "a function that depends on the order of a Map is caught" {
   report = check([Relation("reorder", :keeps, reverse_entries)], [incomes], taxable)
   expect report.verdict() == :failed and report.never_applied().is_empty()
 }
+
+const numbers = [missing, -missing, 0.0, -0.0, 1.0, F64.infinity()]
+
+type Pick = Int where 0 <= it < 6
+type Tree = leaf(F64) | twig(F64) | fork(Tree, Tree)
+
+// An input with each kind of part, and NaNs beside those that vary.
+data Assortment {
+  list: List<F64>,
+  array: [F32; 2],
+  queue: Deque<F64>,
+  pair: (F64, Text),
+  maybe: F64?,
+  tree: Tree,
+  boxed: Box<F64>,
+  frozen: Frozen<F64>,
+  by_key: Map<Int, F64>,
+  keys: Set<Int>,
+}
+
+// Each pick decides one thing: a number, a size, a case or an order.
+fn Assortment.new(picks: [Pick; 16]) -> Assortment {
+  picked = picks.map(pick => numbers[pick])
+  orders: List<List<Int>> = [[], [1], [2], [1, 2], [1, 2, 3], [1, 3, 2]]
+  tip: Tree = if picks[0] < 3 { :leaf(picked[1]) } else { :twig(picked[1]) }
+  Assortment {
+    list: [picked[2], missing, picked[3]] + List.filled(picks[4], missing),
+    array: [F32(missing), F32(picked[5])],
+    queue: Deque.of([missing, picked[6]] + List.filled(picks[7], missing)),
+    pair: (missing, "{picks[8]}"),
+    maybe: if picks[9] < 3 { some(picked[10]) } else { none },
+    tree: :fork(:leaf(missing), tip),
+    boxed: Box.of(picked[11]),
+    frozen: Frozen.of(picked[12]),
+    by_key: Map.of_pairs([(0, picked[13])] + orders[picks[14]].map(key => (key, missing))),
+    keys: Set.of(orders[picks[15]]),
+  }
+}
+
+fn set_to(edit input: Assortment, target: Assortment) { input = target }
+
+test "a transformation is run just when its result prints differently" (picks: [Pick; 16]) {
+  input = Assortment(picks)
+  for part in 0..picks.size {
+    for pick in 0..6 {
+      var new_picks = picks
+      new_picks[part] = pick
+      target = Assortment(new_picks)
+      var seen = List<Text>()
+      report = check([Relation("set", :keeps, set_to(_, target))], [input], given => {
+        seen.push("{given}")
+        0
+      })
+
+      is_change = "{target}" != "{input}"
+      expect seen == if is_change { ["{input}", "{target}"].list() } else { ["{input}"].list() }
+      expect report.verdict() == if is_change { :passed } else { :incomplete }
+    }
+  }
+}
