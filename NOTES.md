@@ -15,7 +15,7 @@
 6. Each failure shows both inputs, both outputs and the steps between them, as they really were.
 
 ## Other rules
-- "Unchanged" goes by `==`, so only reordering a Map or a Set isn't a change. Nor is going from one input that holds a NaN to another, since they can't be told apart.
+- Going from 0.0 to -0.0 isn't a change, and nor is going from one NaN to another.
 - A chain ends at a step that changes nothing, and the function isn't called for that step. A random chain tries the other relations first.
 - A chain whose steps undo each other can fail, but isn't counted as passed.
 - A chain goes on after a failure, so that one bug doesn't hide another, or a transformation that only applies later.

@@ -65,6 +65,12 @@ So lowering and then doubling must give at most twice the first output. A chain 
 lowers makes no claim about its ends, but its shorter parts are still judged. `Promise.of(effects)`
 says what any chain must do.
 
+Inputs are compared part by part, so reordering a Map or a Set is a change, and a NaN doesn't hide
+one. But a record with private fields is compared by its `==`, which ignores that order and can't
+tell apart two values that hold a NaN. To have its fields compared, write
+`pub YourType is Compared { may read }` in its module. Generic code of yours that calls `check` asks
+for `Input: Owned + Copy + Compared`.
+
 ## Running them
 `check(relations, inputs, function, options)` takes a function that returns an integer, a float, a
 Decimal or a type of yours that `is Measured`. For any other output, such as an optional, use
@@ -104,9 +110,9 @@ Integers of every type are measured exactly. Measuring a float or a Decimal, and
 tolerance's two floats as decimals, are only tested.
 
 **Counting each step** of a run:
-- A transformation whose result is `==` to its input, or is the very same value with a NaN in it,
-  adds no step and counts as no pass. That one which does change its input applies is proved for
-  setting an Int, and otherwise tested.
+- A transformation whose result is the very same value as its input adds no step and counts as no
+  pass. That one applies just when it changes its input is proved for an Int, a list of floats and
+  a Map of Ints, and otherwise tested.
 - A chain is counted as failed just when a part of it is broken. It's counted as passed just when
   none is, it makes a claim, and it ends on a different input than it began with.
 - A relation is only credited or blamed for a step that it took, by whether that step alone held.

@@ -5,6 +5,7 @@ pub module
 
 import random
 import ./amount { Slack }
+import ./compared
 import ./promise
 import ./ratio
 import ./relation
@@ -15,6 +16,7 @@ import ./walk { Walk }
 pub type Relation<Input: Owned> = relation.Relation<Input>
 pub type Effect = promise.Effect
 pub type Ratio = ratio.Ratio
+pub trait Compared = compared.Compared
 pub trait Measured = amount.Measured
 pub type Amount = amount.Amount
 pub type Tolerance = amount.Tolerance
@@ -47,7 +49,7 @@ pub data Options {
 
 // Runs `function` along chains of the relations, starting from each input. If the function fails,
 // the run stops with that failure.
-pub fn check<Input: Owned + Copy + Equal, Output: Owned + Copy + Measured, E>(
+pub fn check<Input: Owned + Copy + Compared, Output: Owned + Copy + Measured, E>(
   relations: [Relation<Input>],
   inputs: [Input],
   function: fn(Input) -> Output fails E,
@@ -60,7 +62,7 @@ pub fn check<Input: Owned + Copy + Equal, Output: Owned + Copy + Measured, E>(
 
 // The same, for an output that isn't a number. The relations are about what `measure` returns, such
 // as a route's length, and a failure still holds the whole outputs.
-pub fn check_by<Input: Owned + Copy + Equal, Output: Owned + Copy, E>(
+pub fn check_by<Input: Owned + Copy + Compared, Output: Owned + Copy, E>(
   relations: [Relation<Input>],
   inputs: [Input],
   function: fn(Input) -> Output fails E,

@@ -1,5 +1,6 @@
 // A named transformation of the input, with what it should do to the output.
 import random { Rng }
+import ./compared { Compared }
 import ./promise { Effect }
 
 pub type Relation<Input: Owned> {
@@ -29,12 +30,12 @@ pub fn Relation.random(
 }
 
 // Returns the transformed input, or none if the transformation didn't change it.
-internal fn Relation.apply<Input: Owned + Copy + Equal>(
+internal fn Relation.apply<Input: Owned + Copy + Compared>(
   self,
   input: Input,
   edit rng: Rng,
 ) -> Input? {
-  claim if result is some(changed) { changed != input and not identical(changed, input) }
+  claim if result is some(changed) { not identical(changed, input) }
 
   var next = copy input
   match @transform {
@@ -45,11 +46,10 @@ internal fn Relation.apply<Input: Owned + Copy + Equal>(
   if differ(input, next) { next } else { none }
 }
 
-// A value that holds a NaN isn't equal even to itself, so `!=` alone would take it for changed when
-// nothing had touched it. Two such values can't be told apart, so they don't count as different.
-internal fn differ<Input: Equal>(a: Input, b: Input) -> Bool {
-  claim if a == b or identical(a, b) { not result }
-  claim if a != b and (a == a or b == b) { result }
+// A value with a NaN in a private field isn't the same even as itself, though nothing has touched
+// it. Two such values can't be told apart, so they don't count as different.
+internal fn differ<Input: Compared>(a: Input, b: Input) -> Bool {
+  claim if identical(a, b) { not result }
 
-  a != b and (a == a or b == b)
+  not a.is_same_as(b) and (a.is_same_as(a) or b.is_same_as(b))
 }

@@ -1,6 +1,7 @@
 // Runs the function under test along chains, and keeps the results.
 import random { Rng }
 import ./amount { Amount, Slack }
+import ./compared { Compared }
 import ./model { is_broken, is_mixed, makes_claim }
 import ./relation { Relation, differ }
 import ./report { ChainCounts, Failure, Report, Sample, Step, Tally }
@@ -17,7 +18,7 @@ internal type Chain<Input: Owned, Output: Owned> {
 }
 
 // Whether comparing the chain's two ends says anything about the function.
-spec fn Chain.shows_something<Input: Owned + Equal, Output: Owned>(self) -> Bool {
+spec fn Chain.shows_something<Input: Owned + Compared, Output: Owned>(self) -> Bool {
   makes_claim(@trail.effects) and differ(@samples[0].input, @samples[@path.size].input)
 }
 
@@ -32,7 +33,7 @@ fn Chain.rewind(edit self, steps: Size) {
   @trail.rewind(steps)
 }
 
-internal type Walk<Input: Owned + Copy + Equal, Output: Owned + Copy> {
+internal type Walk<Input: Owned + Copy + Compared, Output: Owned + Copy> {
   relations: List<Relation<Input>>,
   slack: Slack,
   tallies: List<Tally>,
@@ -82,7 +83,7 @@ internal fn Walk.new(
 }
 
 // Returns a chain of no steps. Here and below, `call` runs the function and measures its output.
-internal fn Walk.start<Input: Owned + Copy + Equal, Output: Owned + Copy, E>(
+internal fn Walk.start<Input: Owned + Copy + Compared, Output: Owned + Copy, E>(
   self,
   input_index: Int,
   take input: Input,
@@ -97,7 +98,7 @@ internal fn Walk.start<Input: Owned + Copy + Equal, Output: Owned + Copy, E>(
 }
 
 // Runs every chain of up to `max_steps` steps. Chains that begin alike share those calls.
-internal fn Walk.run_every_chain<Input: Owned + Copy + Equal, Output: Owned + Copy, E>(
+internal fn Walk.run_every_chain<Input: Owned + Copy + Compared, Output: Owned + Copy, E>(
   edit self,
   edit chain: Chain<Input, Output>,
   max_steps: Int,
@@ -120,7 +121,7 @@ internal fn Walk.run_every_chain<Input: Owned + Copy + Equal, Output: Owned + Co
 
 // Runs one chain of `steps` steps, each chosen at random from those that change the input. It ends
 // early if none does.
-internal fn Walk.run_random_chain<Input: Owned + Copy + Equal, Output: Owned + Copy, E>(
+internal fn Walk.run_random_chain<Input: Owned + Copy + Compared, Output: Owned + Copy, E>(
   edit self,
   edit chain: Chain<Input, Output>,
   steps: Int,
@@ -146,7 +147,7 @@ internal fn Walk.run_random_chain<Input: Owned + Copy + Equal, Output: Owned + C
 }
 
 // Adds the relation at `index` to the chain, or returns false if it leaves the input unchanged.
-fn Walk.try_step<Input: Owned + Copy + Equal, Output: Owned + Copy, E>(
+fn Walk.try_step<Input: Owned + Copy + Compared, Output: Owned + Copy, E>(
   edit self,
   edit chain: Chain<Input, Output>,
   index: Int,
@@ -163,8 +164,7 @@ fn Walk.try_step<Input: Owned + Copy + Equal, Output: Owned + Copy, E>(
 
   // A step that leaves the input unchanged is never taken, and counts for nothing.
   claim if succeeds and result {
-    chain.samples[before + 1].input != chain.samples[before].input
-      and not identical(chain.samples[before + 1].input, chain.samples[before].input)
+    not identical(chain.samples[before + 1].input, chain.samples[before].input)
   }
 
   claim if succeeds and not result {

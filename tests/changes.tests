@@ -1,5 +1,5 @@
 // Which transformations count as having changed their input.
-import metamorphic { Relation, check }
+import metamorphic { ChainCounts, Compared, Relation, Tally, check }
 
 const missing = 0.0 / 0.0
 
@@ -92,4 +92,23 @@ test "a transformation is run just when its result prints differently" (picks: [
       expect report.verdict() == if is_change { :passed } else { :incomplete }
     }
   }
+}
+
+test "a chain is only back at its start when a Map's order is too" {
+  incomes = Map<Text, Int>.of_pairs([("wages", 900), ("interest", 30)])
+  report = check([Relation("reorder", :keeps, reverse_entries)], [incomes], all => all.size)
+  expect report.chains == ChainCounts { passed: 2, circular: 1 }
+}
+
+type Lent { readings: List<F64> }
+
+Lent is Compared { may read }
+
+fn reverse_lent(edit series: Lent) { series.readings.reverse() }
+
+test "a record that lends its private fields is compared by them" {
+  relations = [Relation("reverse", :keeps, reverse_lent)]
+  inputs = [Lent { readings: [missing] }, Lent { readings: [1.0, missing, 5.0] }]
+  report = check(relations, inputs, series => total_to_first_gap(series.readings))
+  expect report.tallies == [Tally { name: "reverse", failed: 3, unchanged: 1 }]
 }

@@ -202,16 +202,6 @@ test "relations that share a name are counted apart" {
   expect report.never_applied() == ["add"]
 }
 
-fn reverse_keys(edit prices: Map<Int, Int>) {
-  prices = Map.of(prices.entry_list().reversed(), entry => (entry.key, entry.value))
-}
-
-test "only reordering a Map isn't a change" {
-  prices = Map.of_pairs([(1, 10), (2, 20)])
-  report = check([Relation("reorder", :keeps, reverse_keys)], [prices], all => all.size)
-  expect report.never_applied() == ["reorder"] and report.chains == ChainCounts {}
-}
-
 fn swap_nan_and_one(edit number: F64) {
   number = if number.is_nan() { 1.0 } else { 0.0 / 0.0 }
 }
