@@ -112,3 +112,14 @@ test "a record that lends its private fields is compared by them" {
   report = check(relations, inputs, series => total_to_first_gap(series.readings))
   expect report.tallies == [Tally { name: "reverse", failed: 3, unchanged: 1 }]
 }
+
+type Hidden { readings: List<F64> }
+
+fn reverse_hidden(edit series: Hidden) { series.readings.reverse() }
+
+test "a run doesn't pass if a NaN in a private field kept an input from being tested" {
+  relations = [Relation("reverse", :keeps, reverse_hidden)]
+  inputs = [Hidden { readings: [1.0, 2.0] }, Hidden { readings: [1.0, missing, 5.0] }]
+  report = check(relations, inputs, series => total_to_first_gap(series.readings))
+  expect report.verdict() == :incomplete
+}
