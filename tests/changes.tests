@@ -1,5 +1,5 @@
 // Which transformations count as having changed their input.
-import metamorphic { ChainCounts, Compared, Relation, Tally, check }
+import metamorphic { ChainCounts, Compared, Options, Relation, Tally, check }
 
 const missing = 0.0 / 0.0
 
@@ -122,4 +122,35 @@ test "a run doesn't pass if a NaN in a private field kept an input from being te
   inputs = [Hidden { readings: [1.0, 2.0] }, Hidden { readings: [1.0, missing, 5.0] }]
   report = check(relations, inputs, series => total_to_first_gap(series.readings))
   expect report.verdict() == :incomplete
+}
+
+fn set_hidden(edit series: Hidden, at: Int, reading: F64) { series.readings[at] = reading }
+
+test "a run that passes has tried every change, and only a hidden NaN keeps one from being tried" (
+  picks: [[Pick; 2]; 3],
+  targets: [Pick; 2],
+) {
+  inputs = picks.map(pair => Hidden { readings: pair.map(pick => numbers[pick]) })
+  relations =
+    List.filled_by(2, at => Relation("set {at}", :keeps, set_hidden(_, at, numbers[targets[at]])))
+
+  var calls = 0
+  report = check(
+    relations,
+    inputs,
+    _ => {
+      calls += 1
+      0
+    },
+    Options { max_steps: 1 },
+  )
+
+  changes = List.filled_by(2, at => {
+    inputs.count(series => "{series.readings[at]}" != "{numbers[targets[at]]}")
+  })
+
+  if report.verdict() == :passed { expect calls == inputs.size + changes.sum() }
+  if not inputs.any(series => series.readings.any(reading => reading.is_nan())) {
+    expect report.verdict() == if changes.has(0) { :incomplete } else { :passed }
+  }
 }
