@@ -13,6 +13,7 @@
 4. A transformation that leaves the input unchanged never counts as a pass, and I'm told of each one that never applied.
 5. The part of a chain that I'm shown has no shorter failing part inside it.
 6. Each failure shows both inputs, both outputs and the steps between them, as they really were.
+7. A run doesn't pass if it couldn't tell whether a transformation changed its input.
 
 ## Other rules
 - Going from 0.0 to -0.0 isn't a change, and nor is going from one NaN to another.

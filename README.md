@@ -67,9 +67,9 @@ says what any chain must do.
 
 Inputs are compared part by part, so reordering a Map or a Set is a change, and a NaN doesn't hide
 one. But a record with private fields is compared by its `==`, which ignores that order and can't
-tell apart two values that hold a NaN. To have its fields compared, write
-`pub YourType is Compared { may read }` in its module. Generic code of yours that calls `check` asks
-for `Input: Owned + Copy + Compared`.
+tell apart two values that hold a NaN. A step between two such values is skipped, and the report says
+so. To have the fields compared, write `pub YourType is Compared { may read }` in the record's module.
+Generic code of yours that calls `check` asks for `Input: Owned + Copy + Compared`.
 
 ## Running them
 `check(relations, inputs, function, options)` takes a function that returns an integer, a float, a
@@ -91,7 +91,8 @@ add up along a chain, so a drift that's too small for one step to show is caught
 
 ## The report
 - `require_pass()` fails with the report's text unless `verdict()` is `:passed`. The verdict is
-  `:incomplete` if nothing failed but a transformation never applied, or there were no relations.
+  `:incomplete` if nothing failed but a transformation never applied, a step was skipped, or there
+  were no relations.
 - `failures` has one example for each sequence of steps that failed, shortest first. Each holds both
   inputs, both outputs, the steps between them, and the steps that led there from your input.
 - `never_applied()` lists names, and `tallies` and `chains` have the counts.
@@ -129,7 +130,7 @@ they were made, are only tested.
   for a chain that mixes raising with lowering.
 - `never_applied()` names every relation whose tally has no pass and no failure, and no other.
 - `require_pass` succeeds just when the report has no failures, has a relation, and shows that each
-  one applied.
+  one applied and was never skipped.
 
 The code for steps and reports is generic. It was proved for sample types and functions, and not for
 yours.
@@ -140,7 +141,7 @@ tested, by examples and by comparing whole runs with a slow model (tests/model.t
 - Every chain up to `max_steps` is run from every input, with the tolerance that you gave.
 - Every input gets its random chains, from a stream of its own, and their steps are evenly chosen.
 - The order of the failures and tallies, each failure's `times`, and the counts of steps that
-  changed nothing and of chains that made no claim or came back to the start.
+  changed nothing or were skipped, and of chains that made no claim or came back to the start.
 - The report's text, and that a failure of your function stops the run.
 
 A `Ratio`'s bottom, a `Tolerance` and the lengths in `Options` are checked at run time, and one

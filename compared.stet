@@ -6,6 +6,14 @@ import type_parts { Array }
 // only compared by `==`, unless its module lends them with `pub T is Compared { may read }`.
 pub trait Compared: Equal reads { is_same_as(self, other: Self) -> Bool uses nothing }
 
+// A value with a NaN in a private field isn't the same even as itself, though nothing has touched
+// it. Two such values can't be told apart, so they neither differ nor are the same.
+internal fn differ<Input: Compared>(a: Input, b: Input) -> Bool {
+  claim if identical(a, b) { not result }
+
+  not a.is_same_as(b) and (a.is_same_as(a) or b.is_same_as(b))
+}
+
 pub F64 is Compared {
   fn is_same_as(self, other: Self) -> Bool { self == other or (@is_nan() and other.is_nan()) }
 }

@@ -129,7 +129,7 @@ pub fn a_change_always_applies(input: Int, target: Int, edit rng: Rng) -> Bool {
   claim result
 
   next = Relation<Int>("set", :keeps, set_to(_, target)).apply(input, edit rng)
-  if target == input { next is none } else { next == target }
+  if target == input { next is :unchanged } else { next == :changed(target) }
 }
 
 fn leave_alone(edit _number: F64) {}
@@ -138,7 +138,7 @@ fn leave_alone(edit _number: F64) {}
 pub fn no_change_never_applies(input: F64, edit rng: Rng) -> Bool {
   claim result
 
-  Relation("leave alone", :keeps, leave_alone).apply(input, edit rng) is none
+  Relation("leave alone", :keeps, leave_alone).apply(input, edit rng) is :unchanged
 }
 
 // Equal numbers are the same number, and so are two NaNs.
@@ -151,7 +151,7 @@ pub fn applies_to_floats(input: List<F64>, target: List<F64>, edit rng: Rng) -> 
       and every at, number in input { is_same_number(number, target[at]) })
 
   relation = Relation<List<F64>>("set", :keeps, set_to(_, target))
-  relation.apply(input, edit rng) is not none
+  relation.apply(input, edit rng) is :changed(_)
 }
 
 // The same goes for a Map, even if only the order of its entries is new.
@@ -159,5 +159,5 @@ pub fn applies_to_map(input: Map<Int, Int>, target: Map<Int, Int>, edit rng: Rng
   claim result == (input.entry_list() != target.entry_list())
 
   relation = Relation<Map<Int, Int>>("set", :keeps, set_to(_, target))
-  relation.apply(input, edit rng) is not none
+  relation.apply(input, edit rng) is :changed(_)
 }

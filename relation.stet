@@ -1,6 +1,6 @@
 // A named transformation of the input, with what it should do to the output.
 import random { Rng }
-import ./compared { Compared }
+import ./compared { Compared, differ }
 import ./promise { Effect }
 
 pub type Relation<Input: Owned> {
@@ -29,13 +29,15 @@ pub fn Relation.random(
   Relation { name, effect, transform: :random(transform) }
 }
 
-// Returns the transformed input, or none if the transformation didn't change it.
+// What a transformation did. That's `unclear` if the inputs before and after it can't be compared.
+internal type Attempt<Input: Owned> = changed(Input) | unchanged | unclear
+
 internal fn Relation.apply<Input: Owned + Copy + Compared>(
   self,
   input: Input,
   edit rng: Rng,
-) -> Input? {
-  claim if result is some(changed) { not identical(changed, input) }
+) -> Attempt<Input> {
+  claim if result is :changed(changed) { not identical(changed, input) }
 
   var next = copy input
   match @transform {
@@ -43,13 +45,6 @@ internal fn Relation.apply<Input: Owned + Copy + Compared>(
     :random(transform) => transform(edit next, edit rng)
   }
 
-  if differ(input, next) { next } else { none }
-}
-
-// A value with a NaN in a private field isn't the same even as itself, though nothing has touched
-// it. Two such values can't be told apart, so they don't count as different.
-internal fn differ<Input: Compared>(a: Input, b: Input) -> Bool {
-  claim if identical(a, b) { not result }
-
-  not a.is_same_as(b) and (a.is_same_as(a) or b.is_same_as(b))
+  if differ(input, next) { return :changed(next) }
+  if input.is_same_as(next) { :unchanged } else { :unclear }
 }

@@ -7,15 +7,15 @@ fn shuffle(edit numbers: List<Int>, edit rng: Rng) { rng.shuffle(edit numbers) }
 test "a transformation that changes nothing doesn't apply" {
   var rng = random.new(0)
   relation = Relation("reverse", :keeps, reverse_all)
-  expect relation.apply([1.0, 2.0], edit rng) == some([2.0, 1.0])
-  expect relation.apply([1.0, 2.0, 1.0], edit rng) is none
-  expect relation.apply([], edit rng) is none
+  expect relation.apply([1.0, 2.0], edit rng) == :changed([2.0, 1.0])
+  expect relation.apply([1.0, 2.0, 1.0], edit rng) is :unchanged
+  expect relation.apply([], edit rng) is :unchanged
 }
 
 test "a NaN in the input isn't mistaken for a change" {
   var rng = random.new(0)
-  expect Relation("reverse", :keeps, reverse_all).apply([0.0 / 0.0], edit rng) is none
-  expect Relation("drop", :keeps, drop_last).apply([1.0, 0.0 / 0.0], edit rng) == some([1.0])
+  expect Relation("reverse", :keeps, reverse_all).apply([0.0 / 0.0], edit rng) is :unchanged
+  expect Relation("drop", :keeps, drop_last).apply([1.0, 0.0 / 0.0], edit rng) == :changed([1.0])
 }
 
 test "a random transformation draws from the generator that it's given" (seed: u8) {

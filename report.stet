@@ -25,7 +25,14 @@ internal spec fn Failure.is_about_its_steps(self) -> Bool {
 }
 
 // How one relation did as a single step, wherever in a chain it was tried.
-pub data Tally { name: Text, passed: Int = 0, failed: Int = 0, unchanged: Int = 0 }
+pub data Tally {
+  name: Text,
+  passed: Int = 0,
+  failed: Int = 0,
+  unchanged: Int = 0,
+  // The step was skipped, because a NaN in a private field hid whether it changed the input.
+  unclear: Int = 0,
+}
 
 // Each chain that was run is counted once, and so is each shorter chain that it begins with.
 pub data ChainCounts {
@@ -52,18 +59,20 @@ internal spec fn Report.is_consistent(self) -> Bool {
     and every failure in @failures { failure.is_about_its_steps() }
 }
 
-// A run is incomplete if nothing failed, but there were no relations or one never applied.
+// A run is incomplete if nothing failed, but there were no relations, or one never applied or had
+// to be skipped.
 pub type Verdict = passed | failed | incomplete
 
 pub fn Report.verdict(self) -> Verdict {
   claim (result == :failed) == (@failures.size > 0)
   claim (result == :passed)
-    == (@failures.size == 0
-      and @tallies.size > 0
-      and every tally in @tallies { tally.passed > 0 or tally.failed > 0 })
+    == (@failures.size == 0 and @tallies.size > 0 and every tally in @tallies {
+      (tally.passed > 0 or tally.failed > 0) and tally.unclear <= 0
+    })
 
   if not @failures.is_empty() { return :failed }
   if @tallies.is_empty() or @tallies.any(tally => not tally.has_applied()) { return :incomplete }
+  if @tallies.any(tally => tally.unclear > 0) { return :incomplete }
   :passed
 }
 
@@ -104,11 +113,20 @@ pub fn Report.text_with(
   var paragraphs: List<Text> = ["{@verdict().name.upper_ascii()}: {@chains.summary()}"]
   for failure in @failures { paragraphs.push(failure.text_with(show_input, show_output)) }
   never_applied = @never_applied()
-  if not never_applied.is_empty() {
-    paragraphs.push("Never applied:\n" + never_applied.map(name => "  {name}").join("\n"))
-  }
+  if not never_applied.is_empty() { paragraphs.push(listed("Never applied:", never_applied)) }
+  skipped = @tallies.filter(tally => tally.unclear > 0).map(tally => tally.name)
+  if not skipped.is_empty() { paragraphs.push(listed(skipped_heading, skipped)) }
 
   paragraphs.join("\n\n")
+}
+
+const skipped_heading = """
+  A NaN in a private field hid whether some steps changed the input. To have that record's fields
+  compared, give it the line `is Compared \{ may read \}`. Steps of these were skipped:
+  """
+
+fn listed(heading: Str, names: [Text]) -> Text {
+  heading + names.map(name => "\n  {name}").join("")
 }
 
 fn ChainCounts.summary(self) -> Text {

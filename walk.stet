@@ -1,9 +1,9 @@
 // Runs the function under test along chains, and keeps the results.
 import random { Rng }
 import ./amount { Amount, Slack }
-import ./compared { Compared }
+import ./compared { Compared, differ }
 import ./model { is_broken, is_mixed, makes_claim }
-import ./relation { Relation, differ }
+import ./relation { Relation }
 import ./report { ChainCounts, Failure, Report, Sample, Step, Tally }
 import ./trail { Break, Finding, Trail }
 
@@ -200,9 +200,16 @@ fn Walk.try_step<Input: Owned + Copy + Compared, Output: Owned + Copy, E>(
   }
 
   newest = chain.path.size
-  input = @relations[index].apply(chain.samples[newest].input, edit chain.rng) else {
-    @tallies[index].unchanged += 1
-    return false
+  input = match @relations[index].apply(chain.samples[newest].input, edit chain.rng) {
+    :changed(changed) => changed
+    :unchanged => {
+      @tallies[index].unchanged += 1
+      return false
+    }
+    :unclear => {
+      @tallies[index].unclear += 1
+      return false
+    }
   }
 
   (output, amount) = call(input)

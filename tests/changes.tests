@@ -122,6 +122,14 @@ test "a run doesn't pass if a NaN in a private field kept an input from being te
   inputs = [Hidden { readings: [1.0, 2.0] }, Hidden { readings: [1.0, missing, 5.0] }]
   report = check(relations, inputs, series => total_to_first_gap(series.readings))
   expect report.verdict() == :incomplete
+  expect report.tallies == [Tally { name: "reverse", passed: 3, unclear: 1 }]
+  expect report.text_with(series => "{series.readings}", total => "{total}") == """
+    INCOMPLETE: 2 chains passed, 1 came back to the start.
+
+    A NaN in a private field hid whether some steps changed the input. To have that record's fields
+    compared, give it the line `is Compared \{ may read \}`. Steps of these were skipped:
+      reverse
+    """
 }
 
 fn set_hidden(edit series: Hidden, at: Int, reading: F64) { series.readings[at] = reading }
