@@ -162,3 +162,16 @@ test "a run that passes has tried every change, and only a hidden NaN keeps one 
     expect report.verdict() == if changes.has(0) { :incomplete } else { :passed }
   }
 }
+
+test "a step to or from a hidden NaN is run, and each one between two of them is reported" {
+  relations = [
+    Relation("fill", :keeps, set_hidden(_, 0, 1.0)),
+    Relation("blank", :keeps, set_hidden(_, 0, missing)),
+  ]
+
+  report = check(relations, [Hidden { readings: [missing] }], _ => 0)
+  expect report.chains == ChainCounts { passed: 2, circular: 1 }
+  expect report.tallies[0] == Tally { name: "fill", passed: 2, unchanged: 1 }
+  expect report.tallies[1] == Tally { name: "blank", passed: 1, unclear: 2 }
+  expect report.text_with(_ => "", _ => "").ends_with("skipped:\n  blank")
+}
