@@ -5,6 +5,9 @@
 - Raise, scale by -1, then lower does have a direction on paper. The spec says that a chain which mixes raising and lowering makes no claim, so this one makes none.
 - The spec doesn't mention rounding. Outputs are compared exactly unless the user gives a tolerance, which says how far each output may be from the right answer.
 - The spec doesn't say whether a transformation that never applied spoils a run. It does here: the run is incomplete, and not passed.
+- Should a random transformation that happens to change nothing be drawn again? It isn't, so a lone shuffle of `[1, 2]` is "never applied" for about half of all seeds. Retrying would cost more wherever a transformation really doesn't apply.
+- Should an input that no transformation changes spoil a run? It doesn't, as long as each one applied to some other input, so an empty list can be among the inputs.
+- Must scaling by zero give zero from an infinite output? It must here, so "make every road free" blames a right search that finds no route. It could make no claim there instead.
 
 ## Rules that must always hold
 1. A function that obeys my relations is never blamed, however they're chained.
@@ -21,7 +24,7 @@
 - A chain whose steps undo each other can fail, but isn't counted as passed.
 - A chain goes on after a failure, so that one bug doesn't hide another, or a transformation that only applies later.
 - A negative factor turns earlier steps around, so raise, scale by -1, raise makes no claim.
-- Scaling by zero must give zero, even from an infinite output. A tolerance doesn't widen an infinite one.
+- A tolerance doesn't widen an infinite output.
 - A tolerance is read as the decimal that was written, so 0.3 is exactly three tenths.
 - Of several failures with the same steps, the example is the first of those closest to one of the user's inputs.
 - Failures with equally many steps are listed in the order that they were first seen.

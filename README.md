@@ -52,7 +52,8 @@ Never applied:
 ## Relations
 `Relation(name, effect, transform)` takes a named function that edits a copy of the input. Where it
 doesn't apply, it leaves the input alone, and that never counts as a pass. The function for
-`Relation.random` also gets an `edit random.Rng`.
+`Relation.random` also gets an `edit random.Rng`. It's drawn once for each step, so a shuffle that
+happens to keep the order doesn't apply there, and can end a chain early.
 
 | Effect | The new output is |
 |-|-|
@@ -88,6 +89,12 @@ function fails, so does the run. To have that reported with its input, catch it 
 
 Outputs are compared exactly, so a function that rounds or uses floats needs a tolerance. It doesn't
 add up along a chain, so a drift that's too small for one step to show is caught over several.
+Since both outputs get it, `absolute: 0.5` lets them differ by 1. A `relative` of 1 is 100%, which
+lets any finite outputs pass.
+
+Every part of a chain is judged, so the time grows with the square of `random_steps`, and with its
+cube if the steps scale. One chain of 1,000 scaling steps takes about a second, so prefer many short
+chains.
 
 ## The report
 - `require_pass()` fails with the report's text unless `verdict()` is `:passed`. The verdict is
@@ -97,6 +104,8 @@ add up along a chain, so a drift that's too small for one step to show is caught
   inputs, both outputs, the steps between them, and the steps that led there from your input.
 - `never_applied()` lists names, and `tallies` and `chains` have the counts.
 - `"{report}"` is the text above. `text_with(show_input, show_output)` is for values that don't print.
+  `require_pass()` can't take those, such as an optional, so check `verdict()` yourself.
+- A failed test or `main` shows only the start of a long failure. For large inputs, print the report.
 
 ## What's proved
 **Judging a chain,** from its measured outputs:
@@ -138,7 +147,7 @@ yours.
 ## What's only tested
 The proofs don't say which chains are run, so they'd hold for a run that tried nothing. These are
 tested, by examples and by comparing whole runs with a slow model (tests/model.tests):
-- Every chain up to `max_steps` is run from every input, with the tolerance that you gave.
+- Every chain up to `max_steps` whose steps all apply is run from every input, with your tolerance.
 - Every input gets its random chains, from a stream of its own, and their steps are evenly chosen.
 - The order of the failures and tallies, each failure's `times`, and the counts of steps that
   changed nothing or were skipped, and of chains that made no claim or came back to the start.
