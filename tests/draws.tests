@@ -55,3 +55,69 @@ test "a step whose draws all change nothing counts once as unchanged" {
   expect report.chains == ChainCounts {} and report.never_applied() == ["shuffle"]
   expect report.verdict() == :incomplete
 }
+
+// The numbers that the first input's draws get, in order, with the default seed. A transformation
+// that takes one number each time can tell from these which draw it is.
+fn first_numbers() -> List<u64> {
+  var rng = random.stream(0, 0)
+  List.filled_by(100, _ => rng.next())
+}
+
+fn which_draw(edit rng: Rng) -> Int {
+  first_numbers().find(rng.next()) else panic("there were more than 100 draws")
+}
+
+fn note_if_lucky(edit draws: List<Int>, edit rng: Rng, lucky: List<Int>) {
+  draw = which_draw(edit rng)
+  if lucky.has(draw) { draws.push(draw) }
+}
+
+test "each step is the first of up to 20 draws that changes the input" {
+  first = each(0, 1, 19, 20, 39, 40)
+  lucky: List<Int> = [first, first + each(1, 2, 20, 21)]
+
+  // There are three steps from the empty list: one exhaustive, and two that are random chains.
+  var expected: List<List<Int>> = [[]], tally = Tally { name: "note" }, next = 0
+  for _ in 0..3 {
+    if lucky.first_where(draw => next <= draw < next + 20) is some(draw) {
+      expected.push([draw])
+      tally.passed += 1
+      next = draw + 1
+    } else {
+      tally.unchanged += 1
+      next += 20
+    }
+  }
+
+  var seen = List<List<Int>>()
+  relations = [Relation.random("note", :keeps, note_if_lucky(_, _, lucky))]
+  report = check(
+    relations,
+    [[]],
+    draws => {
+      seen.push(draws)
+      0
+    },
+    Options { max_steps: 1, random_chains: 2, random_steps: 1 },
+  )
+
+  expect seen == expected and report.tallies == [tally]
+}
+
+type Hidden { reading: F64 }
+
+fn fill_if_lucky(edit hidden: Hidden, edit rng: Rng, lucky: Int) {
+  if which_draw(edit rng) == lucky { hidden.reading = 1.0 }
+}
+
+test "a draw that can't be compared ends the drawing, and counts once as skipped" {
+  lucky = each(0..3)
+  relations = [Relation.random("fill", :keeps, fill_if_lucky(_, _, lucky))]
+  report = check(relations, [Hidden { reading: 0.0 / 0.0 }], _ => 0, Options { max_steps: 1 })
+  expect report.tallies[0]
+    == if lucky == 0 {
+      Tally { name: "fill", passed: 1 }
+    } else {
+      Tally { name: "fill", unclear: 1 }
+    }
+}

@@ -2,12 +2,13 @@
 // every chain on its own. An input is one of six numbers, so any function is a short table.
 import metamorphic { Bound, ChainCounts, Effect, Options, Ratio, Relation, Report, Sample, Step }
 import metamorphic { Tally, Tolerance, check }
+import random { Rng }
 
 type Input = Int where 0 <= it < 6
 type Output = Int where -4 <= it <= 4
 type Leeway = Int where 0 <= it <= 1
 type Kind = keeps | raises | lowers | doubles | negates | wipes
-data Move { kind: Kind, targets: [Input; 6] }
+data Move { kind: Kind, targets: [Input; 6], is_random: Bool }
 
 data World {
   moves: [Move; 3],
@@ -45,6 +46,13 @@ Place is Equal {
 fn jump(edit place: Place, index: Int, targets: [Input; 6]) {
   place.number = targets[place.number]
   place.path.push(index)
+}
+
+// One draw in four stays where it is. That's drawn again, and all 20 miss only once in 10^12 steps,
+// so the model treats this as a plain jump. A miss is put in the path too, so that it shows if the
+// next draw doesn't start afresh, or if the function is called for it.
+fn jump_or_miss(edit place: Place, edit rng: Rng, index: Int, targets: [Input; 6]) {
+  if rng.below(4) == 0 { place.path.push(index) } else { jump(edit place, index, targets) }
 }
 
 // The input before each step of a path, and after the last.
@@ -187,7 +195,12 @@ fn World.expect_failures(self, report: Report<Place, Int>, sightings: [Sighting]
 // Runs the real package, and also returns the path to each call of the function.
 fn World.run(self, options: Options) -> (Report<Place, Int>, List<List<Int>>) {
   relations = List.filled_by(3, index => {
-    Relation("{index}", effect_of(@moves[index].kind), jump(_, index, @moves[index].targets))
+    move = @moves[index]
+    if move.is_random {
+      Relation.random("{index}", effect_of(move.kind), jump_or_miss(_, _, index, move.targets))
+    } else {
+      Relation("{index}", effect_of(move.kind), jump(_, index, move.targets))
+    }
   })
 
   inputs =
@@ -211,14 +224,14 @@ fn Expected.never_applied(self) -> List<Text> {
   @tallies.filter(tally => tally.passed + tally.failed == 0).map(tally => tally.name)
 }
 
-test "a run agrees with the model" (world: World) {
+test "a run agrees with the model" (world: World, seed: Int) {
   var expected = Expected {}
   for input_index in 0..world.starts.size {
     expected.calls.push([])
     world.visit(input_index, [], 4, edit expected)
   }
 
-  (report, calls) = world.run(Options { max_steps: 4 })
+  (report, calls) = world.run(Options { max_steps: 4, seed })
   expect calls == expected.calls
   expect report.chains == expected.chains and report.tallies == expected.tallies
   expect report.never_applied() == expected.never_applied()
