@@ -5,7 +5,6 @@
 - Raise, scale by -1, then lower does have a direction on paper. The spec says that a chain which mixes raising and lowering makes no claim, so this one makes none.
 - The spec doesn't mention rounding. Outputs are compared exactly unless the user gives a tolerance, which says how far each output may be from the right answer.
 - The spec doesn't say whether a transformation that never applied spoils a run. It does here: the run is incomplete, and not passed.
-- Should a random transformation that happens to change nothing be drawn again? It isn't, so a lone shuffle of `[1, 2]` is "never applied" for about half of all seeds. Retrying would cost more wherever a transformation really doesn't apply.
 - Should an input that no transformation changes spoil a run? It doesn't, as long as each one applied to some other input, so an empty list can be among the inputs.
 - Must scaling by zero give zero from an infinite output? It must here, so "make every road free" blames a right search that finds no route. It could make no claim there instead.
 
@@ -13,13 +12,14 @@
 1. A function that obeys my relations is never blamed, however they're chained.
 2. If a chain that was run breaks what it promised, I'm told.
 3. A chain that mixes a raising step with a lowering step makes no claim about its two ends.
-4. A transformation that leaves the input unchanged never counts as a pass, and I'm told of each one that never applied.
+4. A transformation that leaves the input unchanged never counts as a pass, however often it's drawn, and I'm told of each one that never applied.
 5. The part of a chain that I'm shown has no shorter failing part inside it.
-6. Each failure shows both inputs, both outputs and the steps between them, as they really were.
+6. Each failure shows the two inputs that the function was really given, the outputs that it gave, and the steps between them.
 7. A run doesn't pass if it couldn't tell whether a transformation changed its input.
 
 ## Other rules
 - Going from 0.0 to -0.0 isn't a change, and nor is going from one NaN to another.
+- A draw that can't be compared, for a hidden NaN, ends the drawing, and counts once as skipped. A transformation that isn't random is tried once.
 - A chain ends at a step that changes nothing, and the function isn't called for that step. A random chain tries the other relations first.
 - A chain whose steps undo each other can fail, but isn't counted as passed.
 - A chain goes on after a failure, so that one bug doesn't hide another, or a transformation that only applies later.

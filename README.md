@@ -32,18 +32,18 @@ test "tax responds as it should" {
 }
 ```
 
-demo/main.stet catches a bug in a route search. Its report reads:
+demo/main.stet catches a bug in a route search. Its report reads, with two failures left out:
 
 ```
-FAILED: 21 chains passed, 5 failed, 14 made no claim.
+FAILED: 44 chains passed, 11 failed, 17 made no claim, 1 came back to the start.
 
-The output should be at most what it was. This failed 2 times.
-  from:   inputs[0], then double every length
-  input:  Network { towns: 3, roads: [0>1:8km, 1>2:10km] }
-  output: km(18)
+The output should be at most what it was. This failed 1 time.
+  from:   inputs[0], then build a road
+  input:  Network { towns: 3, roads: [0>1:4km, 1>2:5km, 0>1:39km] }
+  output: km(9)
     step: build a road (lowers)
-  input:  Network { towns: 3, roads: [0>1:8km, 1>2:10km, 0>2:46km] }
-  output: km(46)
+  input:  Network { towns: 3, roads: [0>1:4km, 1>2:5km, 0>1:39km, 0>2:41km] }
+  output: km(41)
 
 Never applied:
   drop roads that loop
@@ -52,8 +52,9 @@ Never applied:
 ## Relations
 `Relation(name, effect, transform)` takes a named function that edits a copy of the input. Where it
 doesn't apply, it leaves the input alone, and that never counts as a pass. The function for
-`Relation.random` also gets an `edit random.Rng`. It's drawn once for each step, so a shuffle that
-happens to keep the order doesn't apply there, and can end a chain early.
+`Relation.random` also gets an `edit random.Rng`. If a draw leaves the input unchanged, it's drawn
+again from that input, up to 20 draws in all for that step. The first that changes the input is the
+step, and your function is called for no other. If none does, the step counts once as unchanged.
 
 | Effect | The new output is |
 |-|-|
@@ -149,6 +150,7 @@ The proofs don't say which chains are run, so they'd hold for a run that tried n
 tested, by examples and by comparing whole runs with a slow model (tests/model.tests):
 - Every chain up to `max_steps` whose steps all apply is run from every input, with your tolerance.
 - Every input gets its random chains, from a stream of its own, and their steps are evenly chosen.
+- A random transformation is drawn until it changes the input, up to 20 times, each from a new copy.
 - The order of the failures and tallies, each failure's `times`, and the counts of steps that
   changed nothing or were skipped, and of chains that made no claim or came back to the start.
 - The report's text, and that a failure of your function stops the run.

@@ -20,7 +20,10 @@ pub fn Relation.new(
   Relation { name, effect, transform: :fixed(transform) }
 }
 
-// The same, for a transformation that makes random choices, such as a shuffle.
+const max_draws = 20
+
+// The same, for a transformation that makes random choices, such as a shuffle. It's drawn until it
+// changes the input, up to `max_draws` times for each step.
 pub fn Relation.random(
   take name: Text,
   take effect: Effect,
@@ -39,12 +42,18 @@ internal fn Relation.apply<Input: Owned + Copy + Compared>(
 ) -> Attempt<Input> {
   claim if result is :changed(changed) { not identical(changed, input) }
 
-  var next = copy input
-  match @transform {
-    :fixed(transform) => transform(edit next)
-    :random(transform) => transform(edit next, edit rng)
+  tries = if @transform is :random(_) { max_draws } else { 1 }
+  for _ in 0..tries {
+    // Each draw gets a new copy, since the last may have made an edit that isn't seen as a change.
+    var next = copy input
+    match @transform {
+      :fixed(transform) => transform(edit next)
+      :random(transform) => transform(edit next, edit rng)
+    }
+
+    if differ(input, next) { return :changed(next) }
+    if not input.is_same_as(next) { return :unclear }
   }
 
-  if differ(input, next) { return :changed(next) }
-  if input.is_same_as(next) { :unchanged } else { :unclear }
+  :unchanged
 }
