@@ -1,5 +1,5 @@
 // A value that's out of range is refused, and doesn't quietly give a run that judges nothing.
-import metamorphic { Options, Ratio, Tolerance }
+import metamorphic { Options, Ratio, Relation, Tolerance, Verdict, check }
 import sim
 import tasks { StopReport }
 
@@ -16,4 +16,24 @@ test "a tolerance has to be finite, and not negative" {
   margin = each(-0.5, F64.infinity(), 0.0 / 0.0)
   expect tasks.isolated(() => Tolerance { absolute: margin }) fails StopReport { .. }
   expect tasks.isolated(() => Tolerance { relative: margin }) fails StopReport { .. }
+}
+
+test "a relative tolerance has to be below 1, and an absolute one needn't be" {
+  sim.allow_panics(1)
+  margin = each(1.0, 5.0)
+  expect tasks.isolated(() => Tolerance { relative: margin }) fails StopReport { .. }
+  expect Tolerance { absolute: margin }.absolute == margin
+}
+
+fn double(edit number: Int) { number *= 2 }
+
+// Runs one doubling step, which takes the output from `before` to `after`.
+fn verdict_of(before: Int, after: Int, tolerance: Tolerance) -> Verdict {
+  relations = [Relation("double", :scales(Ratio(2)), double)]
+  options = Options { max_steps: 1, tolerance }
+  check(relations, [1], number => if number == 1 { before } else { after }, options).verdict()
+}
+
+test "a relative tolerance of 0.99 is accepted, and doesn't let a million double to -5" {
+  expect verdict_of(1_000_000, -5, Tolerance { relative: 0.99 }) == :failed
 }
