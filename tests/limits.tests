@@ -37,3 +37,16 @@ fn verdict_of(before: Int, after: Int, tolerance: Tolerance) -> Verdict {
 test "a relative tolerance of 0.99 is accepted, and doesn't let a million double to -5" {
   expect verdict_of(1_000_000, -5, Tolerance { relative: 0.99 }) == :failed
 }
+
+type Positive = Int where it > 0
+
+// A generated Tolerance is any that the package accepts.
+test "no relative tolerance excuses an output that has vanished or changed its sign" (
+  accepted: Tolerance,
+  before: Positive,
+  after: Size,
+) {
+  sign = each(1, -1)
+  tolerance = Tolerance { relative: each(accepted.relative, 1.0 - F64.epsilon() / 2.0) }
+  expect verdict_of(sign * before, -sign * after, tolerance) == :failed
+}
