@@ -90,8 +90,9 @@ function fails, so does the run. To have that reported with its input, catch it 
 
 Outputs are compared exactly, so a function that rounds or uses floats needs a tolerance. It doesn't
 add up along a chain, so a drift that's too small for one step to show is caught over several.
-Since both outputs get it, `absolute: 0.5` lets them differ by 1. A `relative` of 1 is 100%, which
-lets any finite outputs pass.
+Since both outputs get it, `absolute: 0.5` lets them differ by 1. For one percent, write
+`relative: 0.01`. A `relative` of 1 or more would let any finite outputs pass, so it's refused, as a
+negative tolerance is.
 
 Every part of a chain is judged, so the time grows with the square of `random_steps`, and with its
 cube if the steps scale. One chain of 1,000 scaling steps takes about a second, so prefer many short

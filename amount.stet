@@ -94,9 +94,12 @@ internal fn Amount.scaled(self, factor: Ratio) -> Amount {
 
 pub type Margin = F64 where it.is_finite() and it >= 0.0
 
+// From 1 up, every output would be within the tolerance of zero, so any finite ones would pass.
+pub type RelativeMargin = Margin where it < 1.0
+
 // How far each output may be from the right answer: `absolute`, plus `relative` times the output's
 // own size. For money that's rounded to the nearest cent, `absolute` is 0.005.
-pub data Tolerance { absolute: Margin = 0.0, relative: Margin = 0.0 }
+pub data Tolerance { absolute: Margin = 0.0, relative: RelativeMargin = 0.0 }
 
 // A Tolerance as exact fractions, which are worked out once for a whole run.
 internal data Slack { absolute: Ratio, relative: Ratio }

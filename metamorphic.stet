@@ -21,6 +21,7 @@ pub trait Measured = amount.Measured
 pub type Amount = amount.Amount
 pub type Tolerance = amount.Tolerance
 pub type Margin = amount.Margin
+pub type RelativeMargin = amount.RelativeMargin
 
 // What comes back.
 pub type Report<Input: Owned, Output: Owned> = report.Report<Input, Output>

@@ -235,7 +235,7 @@ test "an undefined output breaks every relation, before its step or after it" {
     Relation("wipe", :scales(Ratio(0)), multiply(_, 0)),
   )
   is_before = each(true, false)
-  options = Options { max_steps: 1, tolerance: Tolerance { absolute: 1e300, relative: 9.0 } }
+  options = Options { max_steps: 1, tolerance: Tolerance { absolute: 1e300, relative: 0.99 } }
   report = check([relation], [[1, 2]], numbers => {
     if (numbers == [1, 2]) == is_before { Amount.undefined } else { Amount.of(0) }
   }, options)
