@@ -1,5 +1,5 @@
 // Ending a test whose inputs or outputs don't print, or are too long to read.
-import metamorphic { Amount, NotPassed, Options, Relation, Report, Verdict, check, check_by }
+import metamorphic { Amount, NotPassed, Options, Relation, Report, Tally, Verdict, check, check_by }
 
 fn reverse_all(edit numbers: List<Int>) { numbers.reverse() }
 fn reversal() -> Relation<List<Int>> { Relation("reverse", :keeps, reverse_all) }
@@ -15,7 +15,10 @@ fn first_item_report(input: List<Int>) -> Report<List<Int>, Int?> {
 }
 
 fn show_list(numbers: List<Int>) -> Text { "{numbers}" }
-fn show_first(first: Int?) -> Text { if first is some(number) { "{number}" } else { "nothing" } }
+
+fn show_first(first: Int?) -> Text {
+  if first is some(number) { "{number}" } else { "nothing" }
+}
 
 test "a test with an optional output can end in a pass" {
   expect first_item_report([3, 1, 3, 3]).require_pass_with(show_list, show_first) succeeds
@@ -48,4 +51,57 @@ test "a failure on a long input can be made short enough to read" {
   }
 
   panic("a failed run got through")
+}
+
+// This can't be printed.
+type Secret { number: Int }
+type Small = Int where -1 <= it <= 2
+
+fn add(edit secret: Secret, more: Int) { secret.number += more }
+
+// Returns the failure that `end` fails with, if any.
+fn ending_of(end: fn() fails NotPassed) -> NotPassed? {
+  end() catch problem { return problem }
+  none
+}
+
+test "any run ends a test just if it didn't pass, with its verdict and all of its text" (
+  steps: [Small; 2],
+  slope: Small,
+) {
+  padding = " ".repeat(each(0, 20_000))
+  report = check_by(
+    steps.map(more => Relation("add {more}", :raises, add(_, more))),
+    [Secret { number: 0 }],
+    secret => some(Secret { number: secret.number * slope }),
+    output => Amount.of(output?.number else panic("there's always an output")),
+    Options { max_steps: 1 },
+  )
+
+  verdict: Verdict = if steps.any(more => more * slope < 0) {
+    :failed
+  } else if steps.has(0) {
+    :incomplete
+  } else {
+    :passed
+  }
+
+  text =
+    report.text_with(input => "in {input.number}{padding}", output => "out {output?.number else 0}")
+  ending = ending_of(() => {
+    report.require_pass_with(
+      input => "in {input.number}{padding}",
+      output => "out {output?.number else 0}",
+    )
+  })
+
+  expect ending == if verdict == :passed { none } else { some(NotPassed { verdict, report: text }) }
+}
+
+test "both ways of ending a test agree, on any tallies" (tallies: List<Tally>) {
+  run = check([reversal()], [each([1, 1].list(), [1, 2].list())], numbers => numbers[0])
+  report = Report { ..run, tallies }
+  ending = ending_of(() => report.require_pass_with(show_list, first => "{first}"))
+  expect ending == ending_of(() => report.require_pass())
+  expect (ending is none) == (report.verdict() == :passed)
 }
