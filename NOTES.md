@@ -16,6 +16,7 @@
 5. The part of a chain that I'm shown has no shorter failing part inside it.
 6. Each failure shows the two inputs that the function was really given, the outputs that it gave, and the steps between them.
 7. A run doesn't pass if it couldn't tell whether a transformation changed its input.
+8. Either way of ending a test succeeds just when the run passed.
 
 ## Other rules
 - Going from 0.0 to -0.0 isn't a change, and nor is going from one NaN to another.

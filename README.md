@@ -105,9 +105,31 @@ chains.
 - `failures` has one example for each sequence of steps that failed, shortest first. Each holds both
   inputs, both outputs, the steps between them, and the steps that led there from your input.
 - `never_applied()` lists names, and `tallies` and `chains` have the counts.
-- `"{report}"` is the text above. `text_with(show_input, show_output)` is for values that don't print.
-  `require_pass()` can't take those, such as an optional, so check `verdict()` yourself.
-- A failed test or `main` shows only the start of a long failure. For large inputs, print the report.
+- `"{report}"` is the text above. `text_with(show_input, show_output)` is for values that don't
+  print, such as an optional, or that are too long to read.
+- `require_pass_with(show_input, show_output)` ends a test as `require_pass()` does, with that text,
+  for any input and output. A failed test or `main` shows only the start of a long failure, so use it
+  for large inputs too. `stet test -v` shows the rest.
+
+```stet
+import local/metamorphic { Amount, Relation, check_by }
+
+fn reorder(edit incomes: List<Int>) { incomes.reverse() }
+
+test "the largest income doesn't depend on the order" {
+  report = check_by(
+    [Relation("reorder", :keeps, reorder)],
+    [List.filled_by(2000, at => at + 1)],
+    incomes => incomes.max(),
+    largest => if largest is some(cents) { Amount.of(cents) } else { :minus_infinity },
+  )
+
+  expect report.require_pass_with(
+    incomes => "{incomes.size} items",
+    largest => if largest is some(cents) { "{cents}" } else { "none" },
+  ) succeeds
+}
+```
 
 ## What's proved
 **Judging a chain,** from its measured outputs:
@@ -140,8 +162,8 @@ they were made, are only tested.
 - Each failure has at least one step, and holds the promise of all its steps together. So none is
   for a chain that mixes raising with lowering.
 - `never_applied()` names every relation whose tally has no pass and no failure, and no other.
-- `require_pass` succeeds just when the report has no failures, has a relation, and shows that each
-  one applied and was never skipped.
+- `require_pass` and `require_pass_with` succeed just when the report has no failures, has a
+  relation, and shows that each one applied and was never skipped.
 
 The code for steps and reports is generic. It was proved for sample types and functions, and not for
 yours.
@@ -154,7 +176,7 @@ tested, by examples and by comparing whole runs with a slow model (tests/model.t
 - A random transformation is drawn until it changes the input, up to 20 times, each from a new copy.
 - The order of the failures and tallies, each failure's `times`, and the counts of steps that
   changed nothing or were skipped, and of chains that made no claim or came back to the start.
-- The report's text, and that a failure of your function stops the run.
+- The report's text, that a failed test holds it, and that a failure of your function stops the run.
 
 A `Ratio`'s bottom, a `Tolerance` and the lengths in `Options` are checked at run time, and one
 that's out of range panics. Other panics aren't ruled out, and one in your function ends the run.

@@ -97,7 +97,22 @@ NotPassed is Shown {
 pub fn Report.require_pass<Input: Owned + Shown, Output: Owned + Shown>(self) fails NotPassed {
   claim fails == (@verdict() != :passed)
 
-  if @verdict() != :passed { fail NotPassed { verdict: @verdict(), report: "{self}" } }
+  @require_pass_with(input => "{input}", output => "{output}")
+}
+
+// The same, for inputs or outputs that can't be printed or are too long to read. The failure holds
+// the text that `text_with` gives.
+pub fn Report.require_pass_with(
+  self,
+  show_input: fn(Input) -> Text,
+  show_output: fn(Output) -> Text,
+) fails NotPassed {
+  claim fails == (@verdict() != :passed)
+  claim if fails NotPassed { verdict, .. } { verdict == @verdict() }
+
+  if @verdict() != :passed {
+    fail NotPassed { verdict: @verdict(), report: @text_with(show_input, show_output) }
+  }
 }
 
 Report<Input: Owned + Shown, Output: Owned + Shown> is Shown {

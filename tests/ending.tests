@@ -59,6 +59,12 @@ type Small = Int where -1 <= it <= 2
 
 fn add(edit secret: Secret, more: Int) { secret.number += more }
 
+fn show_input(secret: Secret, padding: Size) -> Text { "in {secret.number}".pad_end(padding) }
+
+fn show_output(output: Secret?) -> Text {
+  if output is some(secret) { "out {secret.number}" } else { "nothing" }
+}
+
 // Returns the failure that `end` fails with, if any.
 fn ending_of(end: fn() fails NotPassed) -> NotPassed? {
   end() catch problem { return problem }
@@ -69,7 +75,7 @@ test "any run ends a test just if it didn't pass, with its verdict and all of it
   steps: [Small; 2],
   slope: Small,
 ) {
-  padding = " ".repeat(each(0, 20_000))
+  padding = each(0, 20_000)
   report = check_by(
     steps.map(more => Relation("add {more}", :raises, add(_, more))),
     [Secret { number: 0 }],
@@ -86,15 +92,9 @@ test "any run ends a test just if it didn't pass, with its verdict and all of it
     :passed
   }
 
-  text =
-    report.text_with(input => "in {input.number}{padding}", output => "out {output?.number else 0}")
-  ending = ending_of(() => {
-    report.require_pass_with(
-      input => "in {input.number}{padding}",
-      output => "out {output?.number else 0}",
-    )
-  })
-
+  text = report.text_with(input => show_input(input, padding), show_output)
+  ending =
+    ending_of(() => report.require_pass_with(input => show_input(input, padding), show_output))
   expect ending == if verdict == :passed { none } else { some(NotPassed { verdict, report: text }) }
 }
 
