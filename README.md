@@ -145,8 +145,8 @@ tolerance's two floats as decimals, are only tested.
 
 **Counting each step** of a run:
 - A transformation whose result is the very same value as its input adds no step and counts as no
-  pass. That one applies just when it changes its input is proved for an Int, a list of floats and
-  a Map of Ints, and otherwise tested.
+  pass. That one applies just when it changes its input is proved for an Int, a list of floats, and
+  a Map, Set or Deque of Ints, of any size, and otherwise tested.
 - A chain is counted as failed just when a part of it is broken. It's counted as passed just when
   none is, it makes a claim, and it ends on a different input than it began with.
 - A relation is only credited or blamed for a step that it took, by whether that step alone held.

@@ -161,3 +161,19 @@ pub fn applies_to_map(input: Map<Int, Int>, target: Map<Int, Int>, edit rng: Rng
   relation = Relation<Map<Int, Int>>("set", :keeps, set_to(_, target))
   relation.apply(input, edit rng) is :changed(_)
 }
+
+// And for a Set or a Deque, wherever in it the change lies.
+pub fn applies_to_set(input: Set<Int>, target: Set<Int>, edit rng: Rng) -> Bool {
+  claim result == (input.keys() != target.keys())
+
+  relation = Relation<Set<Int>>("set", :keeps, set_to(_, target))
+  relation.apply(input, edit rng) is :changed(_)
+}
+
+pub fn applies_to_deque(input: Deque<Int>, target: Deque<Int>, edit rng: Rng) -> Bool {
+  claim (not result)
+    == (input.size == target.size and every at in 0..input.size { input[at] == target[at] })
+
+  relation = Relation<Deque<Int>>("set", :keeps, set_to(_, target))
+  relation.apply(input, edit rng) is :changed(_)
+}

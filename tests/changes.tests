@@ -94,6 +94,43 @@ test "a transformation is run just when its result prints differently" (picks: [
   }
 }
 
+fn swap_end_of_set(edit keys: Set<Int>) {
+  var items = keys.keys()
+  items.swap(items.size - 2, items.size - 1)
+  keys = Set.of(items)
+}
+
+fn swap_end_of_deque(edit queue: Deque<Int>) {
+  var items = queue.into_list()
+  items.swap(items.size - 2, items.size - 1)
+  queue = Deque.of(items)
+}
+
+test "a change at the very end of a large Set is run" {
+  relations = [Relation("swap the last two", :keeps, swap_end_of_set)]
+  input = Set.of(List.filled_by(2000, at => at))
+  report = check(relations, [input], keys => keys.key_at(1999), Options { max_steps: 1 })
+  expect report.verdict() == :failed
+  expect report.failures.map(failure => (failure.before.output, failure.after.output))
+    == [(1999, 1998)]
+}
+
+test "a change at the very end of a large Deque is run" {
+  relations = [Relation("swap the last two", :keeps, swap_end_of_deque)]
+  input = Deque.of(List.filled_by(2000, at => at))
+  report = check(relations, [input], queue => queue[1999], Options { max_steps: 1 })
+  expect report.verdict() == :failed
+  expect report.failures.map(failure => (failure.before.output, failure.after.output))
+    == [(1999, 1998)]
+}
+
+fn set_last(edit items: [Int; 2000]) { items[1999] = 1 }
+
+test "a change at the very end of a large array is run" {
+  report = check([Relation("set the last", :keeps, set_last)], [[0; 2000]], items => items[1999])
+  expect report.failures.map(failure => (failure.before.output, failure.after.output)) == [(0, 1)]
+}
+
 test "a chain is only back at its start when a Map's order is too" {
   incomes = Map<Text, Int>.of_pairs([("wages", 900), ("interest", 30)])
   report = check([Relation("reorder", :keeps, reverse_entries)], [incomes], all => all.size)
