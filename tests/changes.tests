@@ -1,5 +1,5 @@
 // Which transformations count as having changed their input.
-import metamorphic { ChainCounts, Compared, Options, Relation, Tally, check }
+import metamorphic { ChainCounts, Compared, Options, Ratio, Relation, Tally, check }
 
 const missing = 0.0 / 0.0
 
@@ -211,4 +211,35 @@ test "a step to or from a hidden NaN is run, and each one between two of them is
   expect report.tallies[0] == Tally { name: "fill", passed: 2, unchanged: 1 }
   expect report.tallies[1] == Tally { name: "blank", passed: 1, unclear: 2 }
   expect report.text_with(_ => "", _ => "").ends_with("skipped:\n  blank")
+}
+
+fn double_hidden(edit series: Hidden) {
+  for edit reading in series.readings { reading *= 2.0 }
+}
+
+test "a run that failed still names every relation that had a step skipped" {
+  relations = [
+    Relation("reverse", :keeps, reverse_hidden),
+    Relation("double", :scales(Ratio(2)), double_hidden),
+  ]
+
+  inputs = [Hidden { readings: [1.0, 2.0] }, Hidden { readings: [1.0, missing, 5.0] }]
+  report = check(relations, inputs, series => series.readings[0], Options { max_steps: 1 })
+  expect report.verdict() == :failed and report.chains == ChainCounts { passed: 1, failed: 1 }
+  expect report.text_with(series => "{series.readings}", first => "{first}") == """
+    FAILED: 1 chain passed, 1 failed.
+
+    The output should be exactly what it was. This failed 1 time.
+      from:   inputs[0]
+      input:  [1, 2]
+      output: 1
+        step: reverse (keeps)
+      input:  [2, 1]
+      output: 2
+
+    A NaN in a private field hid whether some steps changed the input. To have that record's fields
+    compared, give it the line `is Compared \{ may read \}`. Steps of these were skipped:
+      reverse
+      double
+    """
 }

@@ -1,5 +1,5 @@
 import metamorphic { Amount, ChainCounts, Effect, NotPassed, Options, Ratio, Relation, Report }
-import metamorphic { Tolerance, check, check_by }
+import metamorphic { Tally, Tolerance, check, check_by }
 
 fn add(edit number: Int, more: Int) { number += more }
 fn triple(edit number: Int) { number *= 3 }
@@ -103,6 +103,27 @@ test "a long report leaves nothing out" {
   expect lines.filter(line => line.contains("step: "))
     == failing.map(each => "    step: {each.name} (keeps)")
   expect lines.last_items(121) == ["Never applied:"] + idle.map(each => "  {each.name}")
+}
+
+type Count = Int where 0 <= it <= 2
+
+test "the report names just the relations that had a step skipped, whatever else it says" (
+  counts: [[Count; 4]; 4],
+) {
+  tallies = List.filled_by(each(4, 400), at => {
+    [passed, failed, unchanged, unclear] = counts[at % 4]
+    Tally { name: "relation {at}", passed, failed, unchanged, unclear }
+  })
+
+  run = check(
+    [Relation("add 1", each(Effect.keeps, Effect.raises), add(_, 1))],
+    [0],
+    number => number,
+  )
+  text = "{Report { ..run, tallies }}"
+  (_, names) = text.cut_text("Steps of these were skipped:")
+  expect (names else "")
+    == tallies.filter(tally => tally.unclear != 0).map(tally => "\n  {tally.name}").join("")
 }
 
 test "each effect has its own words" {
