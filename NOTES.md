@@ -1,12 +1,7 @@
 # Notes
 
 ## Open questions
-- Must a raising step make the result strictly larger? The spec's own example is "shouldn't worsen it", so a tie passes, for lowering too.
-- Raise, scale by -1, then lower does have a direction on paper. The spec says that a chain which mixes raising and lowering makes no claim, so this one makes none.
-- The spec doesn't mention rounding. Outputs are compared exactly unless the user gives a tolerance, which says how far each output may be from the right answer.
-- The spec doesn't say whether a transformation that never applied spoils a run. It does here: the run is incomplete, and not passed.
-- Should an input that no transformation changes spoil a run? It doesn't, as long as each one applied to some other input, so an empty list can be among the inputs.
-- Must scaling by zero give zero from an infinite output? It must here, so "make every road free" blames a right search that finds no route. It could make no claim there instead.
+There are none.
 
 ## Rules that must always hold
 1. A function that obeys my relations is never blamed, however they're chained.
@@ -19,6 +14,11 @@
 8. Either way of ending a test succeeds just when the run passed.
 
 ## Other rules
+- A tie passes, for raising and for lowering.
+- Raise, scale by -1, lower makes no claim, like any other chain that mixes raising with lowering.
+- Outputs are compared exactly unless the user gives a tolerance, which is for each output.
+- A transformation that never applied makes the run incomplete. An input that nothing changes doesn't.
+- Scaling by zero promises zero, even from an infinite output.
 - Going from 0.0 to -0.0 isn't a change, and nor is going from one NaN to another.
 - A draw that can't be compared, for a hidden NaN, ends the drawing, and counts once as skipped. A transformation that isn't random is tried once.
 - A chain ends at a step that changes nothing, and the function isn't called for that step. A random chain tries the other relations first.

@@ -67,6 +67,9 @@ So lowering and then doubling must give at most twice the first output. A chain 
 lowers makes no claim about its ends, but its shorter parts are still judged. `Promise.of(effects)`
 says what any chain must do.
 
+Scaling by zero promises zero, even from an infinite output. So it doesn't suit a search that may
+find no route: "make every road free" would blame it for rightly finding none again.
+
 Inputs are compared part by part, so reordering a Map or a Set is a change, and a NaN doesn't hide
 one. But a record with private fields is compared by its `==`, which ignores that order and can't
 tell apart two values that hold a NaN. A step between two such values is skipped, and the report says
