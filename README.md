@@ -111,8 +111,8 @@ chains.
 - `"{report}"` is the text above. `text_with(show_input, show_output)` is for values that don't
   print, such as an optional, or that are too long to read.
 - `require_pass_with(show_input, show_output)` ends a test as `require_pass()` does, with that text,
-  for any input and output. A failed test or `main` shows only the start of a long failure, so use it
-  for large inputs too. `stet test -v` shows the rest.
+  for any input and output. A failed test or `main` shows only the start of a long failure, so use
+  it for large inputs too. If the text is still cut short, `stet test` names a file with all of it.
 
 ```stet
 import local/metamorphic { Amount, Relation, check_by }
@@ -148,8 +148,9 @@ tolerance's two floats as decimals, are only tested.
 
 **Counting each step** of a run:
 - A transformation whose result is the very same value as its input adds no step and counts as no
-  pass. That one applies just when it changes its input is proved for an Int, a list of floats, and
-  a Map, Set or Deque of Ints, of any size, and otherwise tested.
+  pass, however often it's drawn. That one which isn't random applies just when it changes its input
+  is proved for an Int, a list of floats, and a Map, Set or Deque of Ints, of any size. For other
+  inputs and for random transformations, it's only tested.
 - A chain is counted as failed just when a part of it is broken. It's counted as passed just when
   none is, it makes a claim, and it ends on a different input than it began with.
 - A relation is only credited or blamed for a step that it took, by whether that step alone held.
