@@ -12,6 +12,9 @@ There are none.
 6. Each failure shows the two inputs that the function was really given, the outputs that it gave, and the steps between them.
 7. A run doesn't pass if it couldn't tell whether a transformation changed its input.
 8. Either way of ending a test succeeds just when the run passed.
+9. A shrunk example is a real failure: my own transformations lead from its first input to its second, each changing the input, my function really gave those outputs, and they break the promise, with no shorter failing part inside.
+10. Shrinking never changes what the run found or counted.
+11. Shrinking always ends, within its limit of calls, and never with more pieces in all than it began with.
 
 ## Other rules
 - A tie passes, for raising and for lowering.
@@ -31,3 +34,12 @@ There are none.
 - Failures with equally many steps are listed in the order that they were first seen.
 - Each step of a random chain is equally likely to be any relation that applies there. Each input has its own stream of random choices, so equal inputs get different random chains.
 - Relations may share a name, and are still counted apart.
+- With no way to cut, a failure holds no shrunk example, and its text has no "shrunk:" line.
+- A way's runs start at half of its pieces and are halved down to one, so it's only asked to remove all of its pieces when one is left.
+- Of several ways, the one with the fewest runs to try at its next length goes next, and the first given wins a tie.
+- The function is called once for a cut input, before any step is taken from it, and all of that cut's tries share the output. If that call fails, or is undefined where that isn't allowed, the cut gets no tries.
+- A try ends at the first step that rules it out. A step that can't be compared, for a hidden NaN, rules it out.
+- A random step's "same choices" are those of the draw that changed the input, and not of the unchanged draws before it.
+- A failure's fresh choices depend on the seed, and not on the other failures.
+- The limit has stopped the shrinking only if another call was needed. Finishing on the last allowed call isn't being stopped.
+- A way that counts fewer than zero pieces panics.
