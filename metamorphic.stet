@@ -6,6 +6,7 @@ pub module
 import random
 import ./amount { Slack }
 import ./compared
+import ./cutter
 import ./promise
 import ./ratio
 import ./relation
@@ -14,6 +15,7 @@ import ./walk { Walk }
 
 // What the user describes.
 pub type Relation<Input: Owned> = relation.Relation<Input>
+pub type Cutter<Input: Owned> = cutter.Cutter<Input>
 pub type Effect = promise.Effect
 pub type Ratio = ratio.Ratio
 pub trait Compared = compared.Compared
@@ -29,6 +31,8 @@ pub type Verdict = report.Verdict
 pub type NotPassed = report.NotPassed
 pub type Failure<Input: Owned, Output: Owned> = report.Failure<Input, Output>
 pub type Sample<Input: Owned, Output: Owned> = report.Sample<Input, Output>
+pub type Shrunk<Input: Owned, Output: Owned> = report.Shrunk<Input, Output>
+pub type PieceCount = report.PieceCount
 pub type Step = report.Step
 pub type Promise = promise.Promise
 pub type Bound = promise.Bound
@@ -46,19 +50,23 @@ pub data Options {
   tolerance: Tolerance = Tolerance {},
   // The same seed makes the same random choices.
   seed: Int = 0,
+  // Shrinking calls the function at most this many times for each failure.
+  max_shrink_calls: Length = 10_000,
 }
 
 // Runs `function` along chains of the relations, starting from each input. If the function fails,
-// the run stops with that failure.
+// the run stops with that failure. With any `cutters`, each failure in the report is then shrunk,
+// and there a failure of the function only rules out that try.
 pub fn check<Input: Owned + Copy + Compared, Output: Owned + Copy + Measured, E>(
   relations: [Relation<Input>],
   inputs: [Input],
   function: fn(Input) -> Output fails E,
   options: Options = Options {},
+  cutters: [Cutter<Input>] = [],
 ) -> Report<Input, Output> fails E {
   claim if succeeds { result.is_consistent() }
 
-  check_by(relations, inputs, function, output => Amount.of(output), options)
+  check_by(relations, inputs, function, output => Amount.of(output), options, cutters)
 }
 
 // The same, for an output that isn't a number. The relations are about what `measure` returns, such
@@ -69,6 +77,7 @@ pub fn check_by<Input: Owned + Copy + Compared, Output: Owned + Copy, E>(
   function: fn(Input) -> Output fails E,
   measure: fn(Output) -> Amount,
   options: Options = Options {},
+  cutters: [Cutter<Input>] = [],
 ) -> Report<Input, Output> fails E {
   claim if succeeds { result.is_consistent() }
 
@@ -86,6 +95,14 @@ pub fn check_by<Input: Owned + Copy + Compared, Output: Owned + Copy, E>(
         each => measured(function(each), measure),
       )
     }
+  }
+
+  if not cutters.is_empty() {
+    rng = random.stream(options.seed, -1)  // No input has this stream.
+    run.shrink_failures(cutters, options.max_shrink_calls, rng, each => {
+      output = function(each) catch _ { return none }
+      measured(output, measure)
+    })
   }
 
   run.finish()

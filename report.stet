@@ -17,7 +17,22 @@ pub data Failure<Input: Owned, Output: Owned> {
   lead_up: List<Step>,
   // How often these same steps failed. The example is the first with the shortest lead-up.
   times: Int,
+  // This is none if the run was given no way to cut its inputs.
+  shrunk: Shrunk<Input, Output>? = none,
 }
+
+// The same steps failing from an input that was cut down, or the original example if no cut was
+// kept.
+pub data Shrunk<Input: Owned, Output: Owned> {
+  before: Sample<Input, Output>,
+  after: Sample<Input, Output>,
+  // These are in the order of the ways to cut.
+  pieces: List<PieceCount>,
+  is_stopped_at_limit: Bool,
+}
+
+// How many pieces one way to cut counts in the first input of each example.
+pub data PieceCount { name: Text, original: Int, shrunk: Int }
 
 // Whether a failure has steps, and holds the promise that they make together.
 internal spec fn Failure.is_about_its_steps(self) -> Bool {

@@ -2,9 +2,11 @@
 import random { Rng }
 import ./amount { Amount, Slack }
 import ./compared { Compared, differ }
+import ./cutter { Cutter }
 import ./model { is_broken, is_mixed, makes_claim }
 import ./relation { Relation }
 import ./report { ChainCounts, Failure, Report, Sample, Step, Tally }
+import ./shrink { Example, Target, shrink }
 import ./trail { Break, Finding, Trail }
 
 // The chain that's being run from one of the user's inputs. `path` has the index of each step's
@@ -33,13 +35,16 @@ fn Chain.rewind(edit self, steps: Size) {
   @trail.rewind(steps)
 }
 
+// A failure, with what shrinking needs to know about its example.
+type Recorded<Input: Owned, Output: Owned> { failure: Failure<Input, Output>, has_undefined: Bool }
+
 internal type Walk<Input: Owned + Copy + Compared, Output: Owned + Copy> {
   relations: List<Relation<Input>>,
   slack: Slack,
   tallies: List<Tally>,
   chains: ChainCounts = ChainCounts {},
   // The key is the path of the failing part.
-  failures: Map<List<Int>, Failure<Input, Output>> = Map(),
+  failures: Map<List<Int>, Recorded<Input, Output>> = Map(),
 }
 
 // Whether the chain's steps, calls and judged effects line up.
@@ -64,7 +69,7 @@ spec fn Walk.names_steps(self, steps: [Step], path: [Int]) -> Bool {
 internal spec fn Walk.is_consistent(self) -> Bool {
   @chains.failed >= 0
     and (@failures.size > 0) == (@chains.failed > 0)
-    and every _, failure in @failures { failure.is_about_its_steps() }
+    and every _, kept in @failures { kept.failure.is_about_its_steps() }
 }
 
 // What holds between one step and the next. If the chain has failed, that's been recorded.
@@ -242,14 +247,14 @@ fn Walk.try_step<Input: Owned + Copy + Compared, Output: Owned + Copy, E>(
 fn Walk.record(edit self, chain: Chain<Input, Output>, found: Break) {
   proved require @follows(chain) and found.start < chain.path.size
   proved require found.promise.describes(chain.trail.effects[found.start..])
-  proved require every _, failure in @failures { failure.is_about_its_steps() }
+  proved require every _, kept in @failures { kept.failure.is_about_its_steps() }
 
-  claim @failures.size > 0 and every _, failure in @failures { failure.is_about_its_steps() }
+  claim @failures.size > 0 and every _, kept in @failures { kept.failure.is_about_its_steps() }
   claim identical(self, Walk { ..old self, failures: @failures })
 
   // The part has an example. It's this one, unless one with no longer a lead-up was already kept.
-  claim @failures.get(chain.path[found.start..]) is some(kept)
-    and if (old @failures).get(chain.path[found.start..]) is some(known)
+  claim @failures.get(chain.path[found.start..])?.failure is some(kept)
+    and if (old @failures).get(chain.path[found.start..])?.failure is some(known)
         and known.lead_up.size <= found.start {
           identical(kept, Failure { ..known, times: kept.times })
         } else {
@@ -267,9 +272,9 @@ fn Walk.record(edit self, chain: Chain<Input, Output>, found: Break) {
   part = copy chain.path[found.start..]
   var times = 1
   if edit @failures.get(part) is some(known) {
-    known.times += 1
-    if known.lead_up.size <= found.start { return }
-    times = known.times
+    known.failure.times += 1
+    if known.failure.lead_up.size <= found.start { return }
+    times = known.failure.times
   }
 
   failure = Failure {
@@ -282,11 +287,29 @@ fn Walk.record(edit self, chain: Chain<Input, Output>, found: Break) {
     times,
   }
 
-  @failures[part] = failure
+  has_undefined = chain.trail.spans[found.start..].any(span => span.low is :undefined)
+  @failures[part] = Recorded { failure, has_undefined }
 }
 
 fn Walk.steps_of(self, path: [Int]) -> List<Step> {
   path.map(index => Step { name: @relations[index].name, effect: @relations[index].effect })
+}
+
+// Gives each failure its shrunk example. Each gets its own copy of `rng`, so that none depends on
+// the others. Here `call` returns none if the function fails.
+internal fn Walk.shrink_failures(
+  edit self,
+  cutters: [Cutter<Input>],
+  max_calls: Int,
+  rng: Rng,
+  call: fn(Input) -> (Output, Amount)?,
+) {
+  for path, edit kept in @failures {
+    original = Example { before: kept.failure.before, after: kept.failure.after }
+    steps = path.map(index => @relations[index])
+    target = Target { steps, slack: @slack, allows_undefined: kept.has_undefined }
+    kept.failure.shrunk = shrink(original, target, cutters, max_calls, rng, call)
+  }
 }
 
 internal fn Walk.finish(take self) -> Report<Input, Output> {
@@ -294,7 +317,7 @@ internal fn Walk.finish(take self) -> Report<Input, Output> {
 
   claim result.is_consistent()
 
-  var failures = @failures.values()
+  var failures = @failures.map((_, kept) => kept.failure)
   failures.sort_by(failure => failure.steps.size)
   Report { failures, tallies: @tallies, chains: @chains }
 }

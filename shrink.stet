@@ -1,0 +1,178 @@
+// Cuts a failure's first input down, for as long as the same steps still fail from it.
+import random { Rng }
+import ./amount { Amount, Slack, Span }
+import ./compared { Compared }
+import ./cutter { Cutter }
+import ./relation { Relation }
+import ./report { PieceCount, Sample, Shrunk }
+import ./trail { Trail }
+
+// The two ends of a failure.
+internal data Example<Input: Owned, Output: Owned> {
+  before: Sample<Input, Output>,
+  after: Sample<Input, Output>,
+}
+
+// What a try has to break, and how it's judged.
+internal data Target<Input: Owned> {
+  steps: List<Relation<Input>>,
+  slack: Slack,
+  allows_undefined: Bool,
+}
+
+type Shrinker<Input: Owned + Copy + Compared, Output: Owned + Copy> {
+  target: Target<Input>,
+  cutters: List<Cutter<Input>>,
+  latest: Example<Input, Output>,
+  // Each way's count for the latest example's first input. A way is an index into `cutters`.
+  counts: List<Size>,
+  // The ways in which every single piece of the latest example has been tried or declined.
+  finished: Set<Int> = Set(),
+  calls_left: Int,
+  rng: Rng,
+}
+
+type OutOfCalls {}
+
+// Here and below, `call` runs the function and measures its output, or returns none if it fails.
+internal fn shrink<Input: Owned + Copy + Compared, Output: Owned + Copy>(
+  original: Example<Input, Output>,
+  target: Target<Input>,
+  cutters: [Cutter<Input>],
+  max_calls: Int,
+  rng: Rng,
+  call: fn(Input) -> (Output, Amount)?,
+) -> Shrunk<Input, Output> {
+  counts = count_pieces(cutters, original.before.input)
+  var shrinker = Shrinker { target, cutters, latest: original, counts, calls_left: max_calls, rng }
+  var is_stopped_at_limit = false
+  shrinker.run(call) catch OutOfCalls(_) { is_stopped_at_limit = true }
+
+  pieces = List.filled_by(cutters.size, way => {
+    PieceCount { name: cutters[way].name, original: counts[way], shrunk: shrinker.counts[way] }
+  })
+
+  Shrunk {
+    before: shrinker.latest.before,
+    after: shrinker.latest.after,
+    pieces,
+    is_stopped_at_limit,
+  }
+}
+
+fn count_pieces<Input: Owned>(cutters: [Cutter<Input>], input: Input) -> List<Size> {
+  cutters.map(cutter => cutter.pieces_in(input))
+}
+
+// A cut in one way can make room for cuts in another, so rounds go on until one keeps nothing.
+fn Shrinker.run(edit self, call: fn(Input) -> (Output, Amount)?) fails OutOfCalls {
+  loop {
+    total = @counts.sum()
+    @run_round(call)
+    if @counts.sum() == total { return }
+  }
+}
+
+// Takes each unfinished way from runs of half its pieces down to single ones. The way with the
+// fewest runs to try goes next, so that one which gets nowhere doesn't use up the others' calls.
+fn Shrinker.run_round(edit self, call: fn(Input) -> (Output, Amount)?) fails OutOfCalls {
+  var lengths =
+    List.filled_by(@counts.size, way => if @finished.has(way) { 0 } else { half(@counts[way]) })
+  while @next_way(lengths) is some(way) {
+    if lengths[way] > 1 {
+      @cut_runs(way, lengths[way], call)
+      lengths[way] = half(min(lengths[way], @counts[way]))
+    } else {
+      @cut_single_pieces(way, call)
+      lengths[way] = 0
+    }
+  }
+}
+
+fn half(length: Size) -> Size { length.ceil_div(2) }
+
+// A way whose length is zero has nothing left to try in this round.
+fn Shrinker.next_way(self, lengths: [Size]) -> Int? {
+  waiting = List.filled_by(lengths.size, way => way).filter(way => lengths[way] > 0)
+  waiting.min_by(way => @counts[way].ceil_div(lengths[way]))
+}
+
+// Goes once through a way's pieces, in runs of this length. The last may overlap the one before it.
+fn Shrinker.cut_runs(edit self, way: Int, length: Int, call: fn(Input) -> (Output, Amount)?)
+    fails OutOfCalls {
+  var done = 0
+  while done < @counts[way] and length < @counts[way] {
+    end = min(done + length, @counts[way])
+    if not @cut(way, end - length, end, call) { done = end }
+  }
+}
+
+// Goes around a way's pieces until each has been tried since the last cut that was kept.
+fn Shrinker.cut_single_pieces(edit self, way: Int, call: fn(Input) -> (Output, Amount)?)
+    fails OutOfCalls {
+  var at = 0, tried = 0
+  while tried < @counts[way] {
+    if at >= @counts[way] { at = 0 }
+    if @cut(way, at, at + 1, call) {
+      tried = 0
+    } else {
+      tried += 1
+      at += 1
+    }
+  }
+
+  @finished.add(way)
+}
+
+// Tries the latest example without a way's pieces `start..end`, and returns whether that was kept.
+fn Shrinker.cut(
+  edit self,
+  way: Int,
+  start: Int,
+  end: Int,
+  call: fn(Input) -> (Output, Amount)?,
+) -> Bool fails OutOfCalls {
+  input = @cutters[way].without(@latest.before.input, start, end)
+  counts = count_pieces(@cutters, input)
+  if counts.sum() >= @counts.sum() { return false }
+
+  (first, span) = @sample(input, call) else return false
+  @latest = @try_steps(first, span, call) else return false
+  @counts = counts
+  @finished.clear()
+  true
+}
+
+// Takes the steps again from `first`. Returns none unless they fail, and no shorter part does.
+fn Shrinker.try_steps(
+  edit self,
+  first: Sample<Input, Output>,
+  first_span: Span,
+  call: fn(Input) -> (Output, Amount)?,
+) -> Example<Input, Output>? fails OutOfCalls {
+  var last = first, trail = Trail(first_span)
+  for at in 0..@target.steps.size {
+    :changed(input) = @target.steps[at].apply(last.input, edit @rng) else return none
+    (next, span) = try @sample(input, call)
+    last = next
+    if trail.push(@target.steps[at].effect, span) is :broken(found) {
+      if found.start > 0 or at + 1 < @target.steps.size { return none }
+      return Example { before: first, after: last }
+    }
+  }
+
+  none
+}
+
+// Calls the function. Returns none if it fails, or gives an output that can't be kept.
+fn Shrinker.sample(
+  edit self,
+  take input: Input,
+  call: fn(Input) -> (Output, Amount)?,
+) -> (Sample<Input, Output>, Span)? fails OutOfCalls {
+  if @calls_left <= 0 { fail OutOfCalls {} }
+  @calls_left -= 1
+  (output, amount) = try call(input)
+  if amount is :undefined and not @target.allows_undefined { return none }
+  (Sample { input, output }, @target.slack.around(amount))
+}

@@ -1,0 +1,258 @@
+// Cutting a failure's input down to the pieces that matter.
+import metamorphic { ChainCounts, Cutter, Options, PieceCount, Ratio, Relation, Report, Sample }
+import metamorphic { Shrunk, Tolerance, check }
+
+fn count_items(numbers: List<Int>) -> Int { numbers.size }
+fn remove_items(edit numbers: List<Int>, start: Int, end: Int) { numbers.remove_range(start, end) }
+fn items() -> Cutter<List<Int>> { Cutter("items", count_items, remove_items) }
+
+fn reverse_all(edit numbers: List<Int>) { numbers.reverse() }
+fn reversal() -> Relation<List<Int>> { Relation("reverse", :keeps, reverse_all) }
+fn one_to(last: Size) -> List<Int> { List.filled_by(last, at => at + 1) }
+fn sample(input: List<Int>, output: Int) -> Sample<List<Int>, Int> { Sample { input, output } }
+
+const one_step = Options { max_steps: 1 }
+
+fn only_shrunk<Input: Owned + Copy, Output: Owned + Copy>(
+  report: Report<Input, Output>,
+) -> Shrunk<Input, Output> {
+  [failure] = report.failures else panic("there should be one failure")
+  failure.shrunk else panic("the failure should have been shrunk")
+}
+
+// Also returns how often the function was called.
+fn first_multiple_run(options: Options) -> (Report<List<Int>, Int>, Int) {
+  var calls = 0
+  report = check(
+    [reversal()],
+    [one_to(2000)],
+    numbers => {
+      calls += 1
+      numbers.first_where(number => number % 700 == 0) else 0
+    },
+    options,
+    [items()],
+  )
+
+  (report, calls)
+}
+
+test "2,000 items shrink to the two that matter, and the original example stays" {
+  (report, calls) = first_multiple_run(one_step)
+  expect calls < 500 and report.chains == ChainCounts { failed: 1 }
+  expect report.failures[0].before == sample(one_to(2000), 700)
+  expect only_shrunk(report) == Shrunk {
+    before: sample([700, 1400], 700),
+    after: sample([1400, 700], 1400),
+    pieces: [PieceCount { name: "items", original: 2000, shrunk: 2 }],
+    is_stopped_at_limit: false,
+  }
+}
+
+test "at the limit, the latest example stands" {
+  (report, calls) = first_multiple_run(Options { ..one_step, max_shrink_calls: 10 })
+  shrunk = only_shrunk(report)
+  expect calls == 12 and shrunk.is_stopped_at_limit
+  expect shrunk.before.output == 700 and shrunk.after.output == 1400
+  expect shrunk.before.input.size < 2000 and shrunk.pieces[0].shrunk == shrunk.before.input.size
+}
+
+test "the limit only stops shrinking that needs another call" {
+  needed = first_multiple_run(one_step).1 - 2
+  max_shrink_calls = each(1, 2, needed - 1, needed, needed + 1, Int.max_value())
+  (report, calls) = first_multiple_run(Options { ..one_step, max_shrink_calls })
+  expect calls - 2 == min(needed, max_shrink_calls)
+  expect only_shrunk(report).is_stopped_at_limit == (max_shrink_calls < needed)
+}
+
+fn append_zero(edit numbers: List<Int>) { numbers.push(0) }
+
+test "each failure gets 10,000 calls, and keeps its original example if no cut is kept" {
+  var calls = 0
+  relations = [reversal(), Relation("append a zero", :keeps, append_zero)]
+  report = check(
+    relations,
+    [one_to(3000)],
+    numbers => {
+      calls += 1
+      if numbers.size < 3000 { 0 } else { numbers[numbers.size - 1] }
+    },
+    one_step,
+    [items()],
+  )
+
+  expect calls == 3 + 2 * 10_000
+  for failure in report.failures {
+    expect failure.shrunk == Shrunk {
+      before: failure.before,
+      after: failure.after,
+      pieces: [PieceCount { name: "items", original: 3000, shrunk: 3000 }],
+      is_stopped_at_limit: true,
+    }
+  }
+}
+
+test "a try isn't kept if a shorter part of its steps fails" {
+  report = check(
+    [Relation("append a zero", :keeps, append_zero)],
+    [one_to(6)],
+    numbers => if numbers.size < 3 { 0 } else { numbers.size },
+    Options { max_steps: 2, tolerance: Tolerance { absolute: 0.5 } },
+    [items()],
+  )
+
+  shrunk = only_shrunk(report)
+  failure = report.failures[0]
+  expect (failure.steps.size, failure.before.output, failure.after.output) == (2, 6, 8)
+  expect (shrunk.before.input.size, shrunk.before.output, shrunk.after.output) == (3, 3, 5)
+}
+
+fn double(edit numbers: List<Int>) {
+  for edit number in numbers { number *= 2 }
+}
+
+test "a try isn't kept if a step leaves its input unchanged" {
+  relations = [Relation("double", :scales(Ratio(2)), double)]
+  shrunk = only_shrunk(check(relations, [[0, 5, 0]], all => all.sum() + 1, one_step, [items()]))
+  expect shrunk.before == sample([5], 6) and shrunk.after == sample([10], 11)
+}
+
+const nan = 0.0 / 0.0
+
+test "a try isn't kept for an undefined output that the original didn't have" {
+  report = check(
+    [reversal()],
+    [one_to(10)],
+    numbers => if numbers.size < 4 { nan } else { F64(numbers[0]) },
+    one_step,
+    [items()],
+  )
+
+  expect only_shrunk(report).before.input.size == 4
+}
+
+test "if either original output is undefined, a try's may be, even after one that wasn't" {
+  undefined_first = each(1, 10)
+  report = check(
+    [reversal()],
+    [one_to(10)],
+    numbers => {
+      is_undefined = numbers.size < 4 or (numbers.size == 10 and numbers[0] == undefined_first)
+      if is_undefined { nan } else { F64(numbers[0]) }
+    },
+    one_step,
+    [items()],
+  )
+
+  expect only_shrunk(report).before.input.size == 2
+}
+
+type TooFew {}
+
+test "a try isn't kept if the function fails, and the run goes on" {
+  report = check(
+    [reversal()],
+    [one_to(10)],
+    numbers => {
+      if numbers.size < 4 { fail TooFew {} }
+      numbers[0]
+    },
+    one_step,
+    [items()],
+  )
+
+  expect only_shrunk(report).before.input.size == 4
+}
+
+fn remove_down_to_four(edit numbers: List<Int>, start: Int, end: Int) {
+  if numbers.size - (end - start) >= 4 { numbers.remove_range(start, end) }
+}
+
+test "the function isn't called for a cut that's declined" {
+  var sizes = List<Int>()
+  report = check(
+    [reversal()],
+    [one_to(10)],
+    numbers => {
+      sizes.push(numbers.size)
+      numbers[0]
+    },
+    one_step,
+    [Cutter("items", count_items, remove_down_to_four)],
+  )
+
+  expect only_shrunk(report).before.input.size == 4 and sizes == [10, 10, 5, 5, 4, 4]
+}
+
+data TaxReturn { incomes: List<Int>, deductions: List<Int> }
+
+fn reverse_incomes(edit form: TaxReturn) { form.incomes.reverse() }
+fn count_incomes(form: TaxReturn) -> Int { form.incomes.size }
+fn count_deductions(form: TaxReturn) -> Int { form.deductions.size }
+
+fn remove_incomes(edit form: TaxReturn, start: Int, end: Int) {
+  if form.incomes.size - (end - start) < form.deductions.size { return }
+  form.incomes.remove_range(start, end)
+}
+
+fn remove_deductions(edit form: TaxReturn, start: Int, end: Int) {
+  form.deductions.remove_range(start, end)
+}
+
+fn tax_report(
+  form: TaxReturn,
+  function: fn(TaxReturn) -> Int,
+  options: Options = one_step,
+) -> Report<TaxReturn, Int> {
+  cutters = [
+    Cutter("incomes", count_incomes, remove_incomes),
+    Cutter("deductions", count_deductions, remove_deductions),
+  ]
+
+  check([Relation("reverse", :keeps, reverse_incomes)], [form], function, options, cutters)
+}
+
+fn first_income(form: TaxReturn) -> Int { form.incomes.first() else 0 }
+
+test "a cut in one way makes room for cuts in another" {
+  form = TaxReturn { incomes: [1, 2, 3], deductions: [4, 5, 6] }
+  expect only_shrunk(tax_report(form, first_income)).pieces == [
+    PieceCount { name: "incomes", original: 3, shrunk: 2 },
+    PieceCount { name: "deductions", original: 3, shrunk: 0 },
+  ]
+}
+
+test "a way that had to wait for another still gets its long runs" {
+  form = TaxReturn { incomes: one_to(20_000), deductions: one_to(20_000) }
+  report = tax_report(form, first_income, Options { ..one_step, max_shrink_calls: 100 })
+  expect only_shrunk(report).pieces.map(count => count.shrunk) == [2, 0]
+}
+
+test "a way that gets nowhere doesn't use up the calls of a later one" {
+  report = tax_report(
+    TaxReturn { incomes: one_to(2000), deductions: one_to(100) },
+    form => if form.incomes.size == 2000 { form.incomes[0] } else { 0 },
+    Options { ..one_step, max_shrink_calls: 100 },
+  )
+
+  expect only_shrunk(report).pieces.map(count => count.shrunk) == [2000, 0]
+}
+
+test "a run with no failure makes no extra call" {
+  var calls = 0
+  report = check(
+    [reversal()],
+    [one_to(10)],
+    numbers => {
+      calls += 1
+      numbers.sum()
+    },
+    cutters: [items()],
+  )
+
+  expect report.verdict() == :passed and calls == 4
+}
+
+test "with no way to cut, nothing is shrunk" {
+  expect check([reversal()], [one_to(10)], numbers => numbers[0]).failures[0].shrunk is none
+}
