@@ -172,15 +172,26 @@ fn ChainCounts.summary(self) -> Text {
 
 fn Failure.text_with(self, show_input: fn(Input) -> Text, show_output: fn(Output) -> Text) -> Text {
   origin = "inputs[{@input_index}]" + @lead_up.map(step => ", then {step.name}").join("")
-  lines: List<Text> = [
+  var lines: List<Text> = [
     "The output should be {@promise}. This failed {@times.with_noun("time", "times")}.",
     "  from:   {origin}",
-    "  input:  {show_input(@before.input)}",
-    "  output: {show_output(@before.output)}",
-    @steps.map(step => "    step: {step.name} ({step.effect})").join("\n"),
-    "  input:  {show_input(@after.input)}",
-    "  output: {show_output(@after.output)}",
   ]
 
+  if @shrunk is some(shrunk) { lines.push("  shrunk: {shrunk.summary()}") }
+  before = if @shrunk is some(shrunk) { shrunk.before } else { @before }
+  after = if @shrunk is some(shrunk) { shrunk.after } else { @after }
+  lines.append([
+    "  input:  {show_input(before.input)}",
+    "  output: {show_output(before.output)}",
+    @steps.map(step => "    step: {step.name} ({step.effect})").join("\n"),
+    "  input:  {show_input(after.input)}",
+    "  output: {show_output(after.output)}",
+  ])
+
   lines.join("\n")
+}
+
+fn Shrunk.summary(self) -> Text {
+  ways = @pieces.map(way => "{way.name} {way.original.with_commas()} to {way.shrunk.with_commas()}")
+  ways.join(", ") + if @is_stopped_at_limit { ", stopped at the limit" } else { "" }
 }

@@ -1,6 +1,6 @@
 // Cutting a failure's input down to the pieces that matter.
 import metamorphic { ChainCounts, Cutter, Options, PieceCount, Ratio, Relation, Report, Sample }
-import metamorphic { Shrunk, Tolerance, check }
+import metamorphic { NotPassed, Shrunk, Tolerance, check }
 
 fn count_items(numbers: List<Int>) -> Int { numbers.size }
 fn remove_items(edit numbers: List<Int>, start: Int, end: Int) { numbers.remove_range(start, end) }
@@ -255,4 +255,42 @@ test "a run with no failure makes no extra call" {
 
 test "with no way to cut, nothing is shrunk" {
   expect check([reversal()], [one_to(10)], numbers => numbers[0]).failures[0].shrunk is none
+}
+
+test "every form of the text shows the shrunk example in place of the original" {
+  relations = [Relation("double", :scales(Ratio(2)), double)]
+  report = check(relations, [List.filled(2000, 5)], all => all.sum() + 1, one_step, [items()])
+  text = """
+    FAILED: 0 chains passed, 1 failed.
+
+    The output should be exactly 2 times what it was. This failed 1 time.
+      from:   inputs[0]
+      shrunk: items 2,000 to 1
+      input:  [5]
+      output: 6
+        step: double (scales by 2)
+      input:  [10]
+      output: 11
+    """
+
+  ending = NotPassed { verdict: :failed, report: text }
+  expect "{report}" == text and report.text_with(all => "{all}", sum => "{sum}") == text
+  expect report.require_pass() fails ending
+  expect report.require_pass_with(all => "{all}", sum => "{sum}") fails ending
+}
+
+test "the text says so if the limit stopped the shrinking" {
+  expect "{first_multiple_run(one_step).0}".contains("\n  shrunk: items 2,000 to 2\n")
+
+  text = "{first_multiple_run(Options { ..one_step, max_shrink_calls: 10 }).0}"
+  expect text.contains("\n  shrunk: items 2,000 to 1,500, stopped at the limit\n")
+  expect text.contains("\n  output: 700\n") and text.ends_with("\n  output: 1400")
+}
+
+test "the text has every way in the order given, even one with nothing to cut" {
+  report = tax_report(TaxReturn { incomes: [1, 2, 3], deductions: [4, 5, 6] }, first_income)
+  expect "{report}".contains("\n  shrunk: incomes 3 to 2, deductions 3 to 0\n")
+
+  uncut = tax_report(TaxReturn { incomes: [1, 2], deductions: [] }, first_income)
+  expect "{uncut}".contains("\n  shrunk: incomes 2 to 2, deductions 0 to 0\n")
 }
