@@ -129,7 +129,7 @@ pub fn a_change_always_applies(input: Int, target: Int, edit rng: Rng) -> Bool {
   claim result
 
   next = Relation<Int>("set", :keeps, set_to(_, target)).apply(input, edit rng)
-  if target == input { next is :unchanged } else { next == :changed(target) }
+  if target == input { next is :unchanged } else { next is :changed(made, _) and made == target }
 }
 
 fn leave_alone(edit _number: F64) {}
@@ -151,7 +151,7 @@ pub fn applies_to_floats(input: List<F64>, target: List<F64>, edit rng: Rng) -> 
       and every at, number in input { is_same_number(number, target[at]) })
 
   relation = Relation<List<F64>>("set", :keeps, set_to(_, target))
-  relation.apply(input, edit rng) is :changed(_)
+  relation.apply(input, edit rng) is :changed(_, _)
 }
 
 // The same goes for a Map, even if only the order of its entries is new.
@@ -159,7 +159,7 @@ pub fn applies_to_map(input: Map<Int, Int>, target: Map<Int, Int>, edit rng: Rng
   claim result == (input.entry_list() != target.entry_list())
 
   relation = Relation<Map<Int, Int>>("set", :keeps, set_to(_, target))
-  relation.apply(input, edit rng) is :changed(_)
+  relation.apply(input, edit rng) is :changed(_, _)
 }
 
 // And for a Set or a Deque, wherever in it the change lies.
@@ -167,7 +167,7 @@ pub fn applies_to_set(input: Set<Int>, target: Set<Int>, edit rng: Rng) -> Bool 
   claim result == (input.keys() != target.keys())
 
   relation = Relation<Set<Int>>("set", :keeps, set_to(_, target))
-  relation.apply(input, edit rng) is :changed(_)
+  relation.apply(input, edit rng) is :changed(_, _)
 }
 
 pub fn applies_to_deque(input: Deque<Int>, target: Deque<Int>, edit rng: Rng) -> Bool {
@@ -175,5 +175,5 @@ pub fn applies_to_deque(input: Deque<Int>, target: Deque<Int>, edit rng: Rng) ->
     == (input.size == target.size and every at in 0..input.size { input[at] == target[at] })
 
   relation = Relation<Deque<Int>>("set", :keeps, set_to(_, target))
-  relation.apply(input, edit rng) is :changed(_)
+  relation.apply(input, edit rng) is :changed(_, _)
 }

@@ -32,26 +32,30 @@ pub fn Relation.random(
   Relation { name, effect, transform: :random(transform) }
 }
 
+internal fn Relation.is_random(self) -> Bool { @transform is :random(_) }
+
 // What a transformation did. That's `unclear` if the inputs before and after it can't be compared.
-internal type Attempt<Input: Owned> = changed(Input) | unchanged | unclear
+// A change comes with the generator as it was before that draw, which repeats its choices.
+internal type Attempt<Input: Owned> = changed(Input, Rng) | unchanged | unclear
 
 internal fn Relation.apply<Input: Owned + Copy + Compared>(
   self,
   input: Input,
   edit rng: Rng,
 ) -> Attempt<Input> {
-  claim if result is :changed(changed) { not identical(changed, input) }
+  claim if result is :changed(changed, _) { not identical(changed, input) }
 
-  tries = if @transform is :random(_) { max_draws } else { 1 }
+  tries = if @is_random() { max_draws } else { 1 }
   for _ in 0..tries {
     // Each draw gets a new copy, since the last may have made an edit that isn't seen as a change.
     var next = copy input
+    choices = copy rng
     match @transform {
       :fixed(transform) => transform(edit next)
       :random(transform) => transform(edit next, edit rng)
     }
 
-    if differ(input, next) { return :changed(next) }
+    if differ(input, next) { return :changed(next, choices) }
     if not input.is_same_as(next) { return :unclear }
   }
 

@@ -7,10 +7,11 @@ import ./relation { Relation }
 import ./report { PieceCount, Sample, Shrunk }
 import ./trail { Trail }
 
-// The two ends of a failure.
+// The two ends of a failure, and for each step, a generator that repeats its random choices.
 internal data Example<Input: Owned, Output: Owned> {
   before: Sample<Input, Output>,
   after: Sample<Input, Output>,
+  choices: List<Rng>,
 }
 
 // What a try has to break, and how it's judged.
@@ -137,10 +138,30 @@ fn Shrinker.cut(
   if counts.sum() >= @counts.sum() { return false }
 
   (first, span) = @sample(input, call) else return false
-  @latest = @try_steps(first, span, call) else return false
+  @latest = @find_failure(first, span, call) else return false
   @counts = counts
   @finished.clear()
   true
+}
+
+const max_fresh_tries = 20
+
+// Gives a cut all of its tries, and returns the first that can be kept.
+fn Shrinker.find_failure(
+  edit self,
+  first: Sample<Input, Output>,
+  first_span: Span,
+  call: fn(Input) -> (Output, Amount)?,
+) -> Example<Input, Output>? fails OutOfCalls {
+  if @try_steps(first, first_span, @latest.choices, call) is some(example) { return example }
+  if not @target.steps.any(step => step.is_random()) { return none }
+
+  for _ in 0..max_fresh_tries {
+    fresh = List.filled_by(@target.steps.size, _ => random.new(@rng.next()))
+    if @try_steps(first, first_span, fresh, call) is some(example) { return example }
+  }
+
+  none
 }
 
 // Takes the steps again from `first`. Returns none unless they fail, and no shorter part does.
@@ -148,16 +169,18 @@ fn Shrinker.try_steps(
   edit self,
   first: Sample<Input, Output>,
   first_span: Span,
+  take choices: List<Rng>,
   call: fn(Input) -> (Output, Amount)?,
 ) -> Example<Input, Output>? fails OutOfCalls {
   var last = first, trail = Trail(first_span)
   for at in 0..@target.steps.size {
-    :changed(input) = @target.steps[at].apply(last.input, edit @rng) else return none
+    :changed(input, drawn) = @target.steps[at].apply(last.input, edit choices[at]) else return none
+    choices[at] = drawn
     (next, span) = try @sample(input, call)
     last = next
     if trail.push(@target.steps[at].effect, span) is :broken(found) {
       if found.start > 0 or at + 1 < @target.steps.size { return none }
-      return Example { before: first, after: last }
+      return Example { before: first, after: last, choices }
     }
   }
 

@@ -10,10 +10,12 @@ import ./shrink { Example, Target, shrink }
 import ./trail { Break, Finding, Trail }
 
 // The chain that's being run from one of the user's inputs. `path` has the index of each step's
-// relation, and `samples` has the call at the start and the one after each step.
+// relation, `choices` repeats each step's random choices, and `samples` has the call at the start
+// and the one after each step.
 internal type Chain<Input: Owned, Output: Owned> {
   input_index: Int,
   path: List<Int>,
+  choices: List<Rng>,
   samples: List<Sample<Input, Output>>,
   trail: Trail,
   rng: Rng,
@@ -31,12 +33,17 @@ spec fn Chain.is_last_step_broken(self) -> Bool {
 
 fn Chain.rewind(edit self, steps: Size) {
   @path.truncate(steps)
+  @choices.truncate(steps)
   @samples.truncate(steps + 1)
   @trail.rewind(steps)
 }
 
 // A failure, with what shrinking needs to know about its example.
-type Recorded<Input: Owned, Output: Owned> { failure: Failure<Input, Output>, has_undefined: Bool }
+type Recorded<Input: Owned, Output: Owned> {
+  failure: Failure<Input, Output>,
+  choices: List<Rng>,
+  has_undefined: Bool,
+}
 
 internal type Walk<Input: Owned + Copy + Compared, Output: Owned + Copy> {
   relations: List<Relation<Input>>,
@@ -99,7 +106,7 @@ internal fn Walk.start<Input: Owned + Copy + Compared, Output: Owned + Copy, E>(
 
   (output, amount) = call(input)
   trail = Trail(@slack.around(amount))
-  Chain { input_index, path: [], samples: [Sample { input, output }], trail, rng }
+  Chain { input_index, path: [], choices: [], samples: [Sample { input, output }], trail, rng }
 }
 
 // Runs every chain of up to `max_steps` steps. Chains that begin alike share those calls.
@@ -205,8 +212,8 @@ fn Walk.try_step<Input: Owned + Copy + Compared, Output: Owned + Copy, E>(
   }
 
   newest = chain.path.size
-  input = match @relations[index].apply(chain.samples[newest].input, edit chain.rng) {
-    :changed(changed) => changed
+  (input, choices) = match @relations[index].apply(chain.samples[newest].input, edit chain.rng) {
+    :changed(changed, drawn) => (changed, drawn)
     :unchanged => {
       @tallies[index].unchanged += 1
       return false
@@ -220,6 +227,7 @@ fn Walk.try_step<Input: Owned + Copy + Compared, Output: Owned + Copy, E>(
   (output, amount) = call(input)
   is_circular = not differ(chain.samples[0].input, input)
   chain.path.push(index)
+  chain.choices.push(choices)
   chain.samples.push(Sample { input, output })
   finding = chain.trail.push(@relations[index].effect, @slack.around(amount))
 
@@ -288,7 +296,7 @@ fn Walk.record(edit self, chain: Chain<Input, Output>, found: Break) {
   }
 
   has_undefined = chain.trail.spans[found.start..].any(span => span.low is :undefined)
-  @failures[part] = Recorded { failure, has_undefined }
+  @failures[part] = Recorded { failure, choices: chain.choices[found.start..], has_undefined }
 }
 
 fn Walk.steps_of(self, path: [Int]) -> List<Step> {
@@ -305,7 +313,12 @@ internal fn Walk.shrink_failures(
   call: fn(Input) -> (Output, Amount)?,
 ) {
   for path, edit kept in @failures {
-    original = Example { before: kept.failure.before, after: kept.failure.after }
+    original = Example {
+      before: kept.failure.before,
+      after: kept.failure.after,
+      choices: kept.choices,
+    }
+
     steps = path.map(index => @relations[index])
     target = Target { steps, slack: @slack, allows_undefined: kept.has_undefined }
     kept.failure.shrunk = shrink(original, target, cutters, max_calls, rng, call)

@@ -1,24 +1,9 @@
 // Cutting a failure's input down to the pieces that matter.
 import metamorphic { ChainCounts, Cutter, Options, PieceCount, Ratio, Relation, Report, Sample }
 import metamorphic { NotPassed, Shrunk, Tolerance, check }
-
-fn count_items(numbers: List<Int>) -> Int { numbers.size }
-fn remove_items(edit numbers: List<Int>, start: Int, end: Int) { numbers.remove_range(start, end) }
-fn items() -> Cutter<List<Int>> { Cutter("items", count_items, remove_items) }
-
-fn reverse_all(edit numbers: List<Int>) { numbers.reverse() }
-fn reversal() -> Relation<List<Int>> { Relation("reverse", :keeps, reverse_all) }
-fn one_to(last: Size) -> List<Int> { List.filled_by(last, at => at + 1) }
-fn sample(input: List<Int>, output: Int) -> Sample<List<Int>, Int> { Sample { input, output } }
+import ./lists { append_zero, count_items, items, one_to, only_shrunk, reversal, sample }
 
 const one_step = Options { max_steps: 1 }
-
-fn only_shrunk<Input: Owned + Copy, Output: Owned + Copy>(
-  report: Report<Input, Output>,
-) -> Shrunk<Input, Output> {
-  [failure] = report.failures else panic("there should be one failure")
-  failure.shrunk else panic("the failure should have been shrunk")
-}
 
 // Also returns how often the function was called.
 fn first_multiple_run(options: Options) -> (Report<List<Int>, Int>, Int) {
@@ -64,8 +49,6 @@ test "the limit only stops shrinking that needs another call" {
   expect calls - 2 == min(needed, max_shrink_calls)
   expect only_shrunk(report).is_stopped_at_limit == (max_shrink_calls < needed)
 }
-
-fn append_zero(edit numbers: List<Int>) { numbers.push(0) }
 
 test "each failure gets 10,000 calls, and keeps its original example if no cut is kept" {
   var calls = 0
