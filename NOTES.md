@@ -35,7 +35,7 @@ There are none.
 - Each step of a random chain is equally likely to be any relation that applies there. Each input has its own stream of random choices, so equal inputs get different random chains.
 - Relations may share a name, and are still counted apart.
 - With no way to cut, a failure holds no shrunk example, and its text has no "shrunk:" line.
-- A way's runs start at half of its pieces and are halved down to one, so it's only asked to remove all of its pieces when one is left.
+- A way's runs start at half of its pieces and are halved, down to one, each time that none of that length can be kept. It's only asked to remove all of its pieces when one is left.
 - Of several ways, the one with the fewest runs to try at its next length goes next, and the first given wins a tie.
 - The function is called once for a cut input, before any step is taken from it, and all of that cut's tries share the output. If that call fails, or is undefined where that isn't allowed, the cut gets no tries.
 - A try ends at the first step that rules it out. A step that can't be compared, for a hidden NaN, rules it out.

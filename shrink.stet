@@ -80,13 +80,8 @@ fn Shrinker.run_round(edit self, call: fn(Input) -> (Output, Amount)?) fails Out
   var lengths =
     List.filled_by(@counts.size, way => if @finished.has(way) { 0 } else { half(@counts[way]) })
   while @next_way(lengths) is some(way) {
-    if lengths[way] > 1 {
-      @cut_runs(way, lengths[way], call)
-      lengths[way] = half(min(lengths[way], @counts[way]))
-    } else {
-      @cut_single_pieces(way, call)
-      lengths[way] = 0
-    }
+    @cut_runs(way, lengths[way], call)
+    lengths[way] = if lengths[way] == 1 { 0 } else { half(min(lengths[way], @counts[way])) }
   }
 }
 
@@ -98,31 +93,23 @@ fn Shrinker.next_way(self, lengths: [Size]) -> Int? {
   waiting.min_by(way => @counts[way].ceil_div(lengths[way]))
 }
 
-// Goes once through a way's pieces, in runs of this length. The last may overlap the one before it.
+// Goes around a way's pieces in runs of this length, until each run has been tried since the last
+// cut that was kept. One pass isn't enough, since a cut of random steps may just have been unlucky.
 fn Shrinker.cut_runs(edit self, way: Int, length: Int, call: fn(Input) -> (Output, Amount)?)
     fails OutOfCalls {
-  var done = 0
-  while done < @counts[way] and length < @counts[way] {
-    end = min(done + length, @counts[way])
-    if not @cut(way, end - length, end, call) { done = end }
-  }
-}
-
-// Goes around a way's pieces until each has been tried since the last cut that was kept.
-fn Shrinker.cut_single_pieces(edit self, way: Int, call: fn(Input) -> (Output, Amount)?)
-    fails OutOfCalls {
   var at = 0, tried = 0
-  while tried < @counts[way] {
+  while tried < @counts[way] and (length == 1 or length < @counts[way]) {
     if at >= @counts[way] { at = 0 }
-    if @cut(way, at, at + 1, call) {
+    end = min(at + length, @counts[way])  // The last run may overlap the one before it.
+    if @cut(way, end - length, end, call) {
       tried = 0
     } else {
-      tried += 1
-      at += 1
+      tried += end - at
+      at = end
     }
   }
 
-  @finished.add(way)
+  if length == 1 { @finished.add(way) }
 }
 
 // Tries the latest example without a way's pieces `start..end`, and returns whether that was kept.

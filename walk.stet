@@ -320,7 +320,7 @@ internal fn Walk.shrink_failures(
     }
 
     steps = path.map(index => @relations[index])
-    target = Target { steps, slack: @slack, allows_undefined: kept.has_undefined }
+    target = Target { steps, slack: copy @slack, allows_undefined: kept.has_undefined }
     kept.failure.shrunk = shrink(original, target, cutters, max_calls, rng, call)
   }
 }

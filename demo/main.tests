@@ -23,8 +23,8 @@ fn drawn_network(edit rng: Rng) -> Network {
 }
 
 test "the hasty search's failures on 2,000 roads shrink, and the rest of the report stays" {
-  // Few draws of twenty networks have a failure for both relations.
-  (seed, failure_count) = each((0, 1), (12, 2))
+  // With seed 12 both relations fail. With 21, few shuffles do, so many good cuts are unlucky.
+  (seed, failure_count) = each((0, 1), (12, 2), (21, 1))
   var rng = random.new(seed)
   networks = List.filled_by(20, _ => drawn_network(edit rng))
   relations = [
