@@ -1,5 +1,5 @@
 // A value that's out of range is refused, and doesn't quietly give a run that judges nothing.
-import metamorphic { Options, Ratio, Relation, Tolerance, Verdict, check }
+import metamorphic { Cutter, Options, Ratio, Relation, Tolerance, Verdict, check }
 import sim
 import tasks { StopReport }
 
@@ -50,4 +50,17 @@ test "no relative tolerance excuses an output that has vanished or changed its s
   sign = each(1, -1)
   tolerance = Tolerance { relative: each(accepted.relative, 1.0 - F64.epsilon() / 2.0) }
   expect verdict_of(sign * before, -sign * after, tolerance) == :failed
+}
+
+fn count_units(number: Int) -> Int { number }
+fn remove_too_many(edit number: Int, start: Int, end: Int) { number -= 2 * (end - start) }
+
+test "a way to cut can't count fewer than zero pieces, before a cut or after one" {
+  sim.allow_panics(1)
+  input = each(-1, 1)
+  expect tasks.isolated(() => {
+    cutters = [Cutter("units", count_units, remove_too_many)]
+    check([Relation("double", :keeps, double)], [input], number => number, cutters: cutters)
+      .verdict()
+  }) fails StopReport { .. }
 }
