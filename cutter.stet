@@ -22,6 +22,8 @@ internal fn Cutter.pieces_in(self, input: Input) -> Size {
 }
 
 internal fn Cutter.without<Input: Owned + Copy>(self, input: Input, start: Int, end: Int) -> Input {
+  proved require 0 <= start < end <= @pieces_in(input)
+
   var rest = copy input
   @remove(edit rest, start, end)
   rest

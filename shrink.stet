@@ -3,6 +3,7 @@ import random { Rng }
 import ./amount { Amount, Slack, Span }
 import ./compared { Compared }
 import ./cutter { Cutter }
+import ./model { is_broken }
 import ./relation { Relation }
 import ./report { PieceCount, Sample, Shrunk }
 import ./trail { Trail }
@@ -21,6 +22,34 @@ internal data Target<Input: Owned> {
   allows_undefined: Bool,
 }
 
+// Whether the function gives this sample, a try may have its output, and `span` is around that.
+spec fn Target.gives<Input: Owned, Output: Owned>(
+  self,
+  sample: Sample<Input, Output>,
+  span: Span,
+  call: fn(Input) -> (Output, Amount)?,
+) -> Bool {
+  call(sample.input) is some((output, amount))
+    and identical(output, sample.output)
+    and (@allows_undefined or amount is not :undefined)
+    and identical(span, @slack.around(amount))
+}
+
+// Whether the function gives these outputs for these inputs, and they break the steps' promise.
+spec fn Target.is_broken_by<Input: Owned, Output: Owned>(
+  self,
+  before: Sample<Input, Output>,
+  after: Sample<Input, Output>,
+  call: fn(Input) -> (Output, Amount)?,
+) -> Bool {
+  call(before.input) is some((first, from))
+    and identical(first, before.output)
+    and call(after.input) is some((last, to))
+    and identical(last, after.output)
+    and (@allows_undefined or (from is not :undefined and to is not :undefined))
+    and is_broken(@steps.map(step => step.effect), @slack.around(from), @slack.around(to))
+}
+
 type Shrinker<Input: Owned + Copy + Compared, Output: Owned + Copy> {
   target: Target<Input>,
   cutters: List<Cutter<Input>>,
@@ -31,6 +60,20 @@ type Shrinker<Input: Owned + Copy + Compared, Output: Owned + Copy> {
   finished: Set<Int> = Set(),
   calls_left: Int,
   rng: Rng,
+}
+  claim @counts == count_pieces(@cutters, @latest.before.input)
+
+// Whether the latest example is the earlier one, or a failure of the same steps with fewer pieces.
+spec fn Shrinker.follows(
+  self,
+  earlier: Shrinker<Input, Output>,
+  call: fn(Input) -> (Output, Amount)?,
+) -> Bool {
+  identical(@target, earlier.target)
+    and identical(@cutters, earlier.cutters)
+    and ((identical(@latest, earlier.latest) and @counts == earlier.counts)
+      or (@counts.sum() < earlier.counts.sum()
+        and @target.is_broken_by(@latest.before, @latest.after, call)))
 }
 
 type OutOfCalls {}
@@ -44,6 +87,16 @@ internal fn shrink<Input: Owned + Copy + Compared, Output: Owned + Copy>(
   rng: Rng,
   call: fn(Input) -> (Output, Amount)?,
 ) -> Shrunk<Input, Output> {
+  claim terminates
+  claim result.pieces.map(way => way.original) == count_pieces(cutters, original.before.input)
+  claim result.pieces.map(way => way.shrunk) == count_pieces(cutters, result.before.input)
+
+  // The result is the original example, or one with fewer pieces that really breaks the promise.
+  claim (identical(result.before, original.before) and identical(result.after, original.after))
+    or (target.is_broken_by(result.before, result.after, call)
+      and count_pieces(cutters, result.before.input).sum()
+        < count_pieces(cutters, original.before.input).sum())
+
   counts = count_pieces(cutters, original.before.input)
   var shrinker = Shrinker { target, cutters, latest: original, counts, calls_left: max_calls, rng }
   var is_stopped_at_limit = false
@@ -67,7 +120,11 @@ fn count_pieces<Input: Owned>(cutters: [Cutter<Input>], input: Input) -> List<Si
 
 // A cut in one way can make room for cuts in another, so rounds go on until one keeps nothing.
 fn Shrinker.run(edit self, call: fn(Input) -> (Output, Amount)?) fails OutOfCalls {
+  claim @follows(old self, call)
+
   loop {
+    decreases @counts.sum()
+
     total = @counts.sum()
     @run_round(call)
     if @counts.sum() == total { return }
@@ -77,9 +134,13 @@ fn Shrinker.run(edit self, call: fn(Input) -> (Output, Amount)?) fails OutOfCall
 // Takes each unfinished way from runs of half its pieces down to single ones. The way with the
 // fewest runs to try goes next, so that one which gets nowhere doesn't use up the others' calls.
 fn Shrinker.run_round(edit self, call: fn(Input) -> (Output, Amount)?) fails OutOfCalls {
+  claim @follows(old self, call)
+
   var lengths =
     List.filled_by(@counts.size, way => if @finished.has(way) { 0 } else { half(@counts[way]) })
   while @next_way(lengths) is some(way) {
+    decreases lengths.sum()
+
     @cut_runs(way, lengths[way], call)
     lengths[way] = if lengths[way] == 1 { 0 } else { half(min(lengths[way], @counts[way])) }
   }
@@ -97,8 +158,14 @@ fn Shrinker.next_way(self, lengths: [Size]) -> Int? {
 // cut that was kept. One pass isn't enough, since a cut of random steps may just have been unlucky.
 fn Shrinker.cut_runs(edit self, way: Int, length: Int, call: fn(Input) -> (Output, Amount)?)
     fails OutOfCalls {
+  proved require length >= 1
+
+  claim @follows(old self, call)
+
   var at = 0, tried = 0
   while tried < @counts[way] and (length == 1 or length < @counts[way]) {
+    decreases (@counts.sum(), @counts[way] - tried)
+
     if at >= @counts[way] { at = 0 }
     end = min(at + length, @counts[way])  // The last run may overlap the one before it.
     if @cut(way, end - length, end, call) {
@@ -120,6 +187,11 @@ fn Shrinker.cut(
   end: Int,
   call: fn(Input) -> (Output, Amount)?,
 ) -> Bool fails OutOfCalls {
+  proved require 0 <= start < end <= @counts[way]
+
+  claim if succeeds { result == (@counts.sum() < (old @counts).sum()) }
+  claim @follows(old self, call)
+
   input = @cutters[way].without(@latest.before.input, start, end)
   counts = count_pieces(@cutters, input)
   if counts.sum() >= @counts.sum() { return false }
@@ -140,6 +212,13 @@ fn Shrinker.find_failure(
   first_span: Span,
   call: fn(Input) -> (Output, Amount)?,
 ) -> Example<Input, Output>? fails OutOfCalls {
+  proved require @target.gives(first, first_span, call)
+
+  claim identical(self, Shrinker { ..old self, calls_left: @calls_left, rng: @rng })
+  claim if succeeds and result is some(example) {
+    identical(example.before, first) and @target.is_broken_by(first, example.after, call)
+  }
+
   if @try_steps(first, first_span, @latest.choices, call) is some(example) { return example }
   if not @target.steps.any(step => step.is_random()) { return none }
 
@@ -159,8 +238,18 @@ fn Shrinker.try_steps(
   take choices: List<Rng>,
   call: fn(Input) -> (Output, Amount)?,
 ) -> Example<Input, Output>? fails OutOfCalls {
+  proved require @target.gives(first, first_span, call)
+
+  claim identical(self, Shrinker { ..old self, calls_left: @calls_left })
+  claim if succeeds and result is some(example) {
+    identical(example.before, first) and @target.is_broken_by(first, example.after, call)
+  }
+
   var last = first, trail = Trail(first_span)
   for at in 0..@target.steps.size {
+    invariant identical(trail.effects, @target.steps.map(step => step.effect)[..at])
+    invariant identical(trail.spans[0], first_span)
+
     :changed(input, drawn) = @target.steps[at].apply(last.input, edit choices[at]) else return none
     choices[at] = drawn
     (next, span) = try @sample(input, call)
@@ -180,6 +269,11 @@ fn Shrinker.sample(
   take input: Input,
   call: fn(Input) -> (Output, Amount)?,
 ) -> (Sample<Input, Output>, Span)? fails OutOfCalls {
+  claim identical(self, Shrinker { ..old self, calls_left: @calls_left })
+  claim if succeeds and result is some((made, span)) {
+    identical(made.input, old input) and @target.gives(made, span, call)
+  }
+
   if @calls_left <= 0 { fail OutOfCalls {} }
   @calls_left -= 1
   (output, amount) = try call(input)

@@ -312,6 +312,15 @@ internal fn Walk.shrink_failures(
   rng: Rng,
   call: fn(Input) -> (Output, Amount)?,
 ) {
+  // Nothing that the run found or counted changes.
+  claim identical(self, Walk { ..old self, failures: @failures })
+  claim @failures.keys() == (old @failures).keys()
+  claim every path, known in old @failures {
+    @failures.get(path)?.failure is some(now)
+      and now.shrunk is not none
+      and identical(now, Failure { ..known.failure, shrunk: now.shrunk })
+  }
+
   for path, edit kept in @failures {
     original = Example {
       before: kept.failure.before,
