@@ -3,7 +3,8 @@
 A Stet package for testing a function whose right answers nobody knows. You name some
 transformations of its input, and say whether each one keeps, raises, lowers or scales the output.
 The package chains them, works out what each chain must do, and runs your function along it. It
-reports the shortest part of a chain that fails, and any transformation that never applied.
+reports the shortest part of a chain that fails, and any transformation that never applied. It can
+also shrink each failing input to the few pieces that matter.
 
 Add it with `stet add PATH/TO/THIS/FOLDER local/metamorphic`.
 
@@ -81,15 +82,16 @@ Generic code of yours that calls `check` asks for `Input: Owned + Copy + Compare
 Decimal or a type of yours that `is Measured`. For any other output, such as an optional, use
 `check_by(relations, inputs, function, measure, options)`, where `measure` returns `Amount.of(n)`,
 `:infinity`, `:minus_infinity` or `:undefined`. A NaN or `:undefined` breaks every relation. If the
-function fails, so does the run. To have that reported with its input, catch it and measure it as
-`:undefined`.
+function fails along a chain, so does the run. To have that reported with its input, catch it and
+measure it as `:undefined`.
 
 | Option | Default | What it does |
 |-|-|-|
 | `max_steps` | 3 | Every chain up to this length is run. With 10 relations, 3 steps take 1,111 calls for each input |
 | `random_chains`, `random_steps` | 0, 20 | Each input also gets this many random chains, of this length |
 | `tolerance` | none | How far **each** output may be from the right answer: `absolute`, plus `relative` times its size |
-| `seed` | 0 | The same seed repeats the same run |
+| `seed` | 0 | The same seed repeats the same run, and the same shrinking |
+| `max_shrink_calls` | 10,000 | The most calls of your function for shrinking each failure. It's at least 1 |
 
 Outputs are compared exactly, so a function that rounds or uses floats needs a tolerance. It doesn't
 add up along a chain, so a drift that's too small for one step to show is caught over several.
@@ -106,7 +108,8 @@ chains.
   `:incomplete` if nothing failed but a transformation never applied, a step was skipped, or there
   were no relations.
 - `failures` has one example for each sequence of steps that failed, shortest first. Each holds both
-  inputs, both outputs, the steps between them, and the steps that led there from your input.
+  inputs, both outputs, the steps between them, and the steps that led there from your input. If you
+  gave a way to cut, it also holds its `shrunk` example.
 - `never_applied()` lists names, and `tallies` and `chains` have the counts.
 - `"{report}"` is the text above. `text_with(show_input, show_output)` is for values that don't
   print, such as an optional, or that are too long to read.
@@ -133,6 +136,69 @@ test "the largest income doesn't depend on the order" {
   ) succeeds
 }
 ```
+
+## Shrinking
+After the options, `check` and `check_by` take `cutters`, a list of ways to cut an input.
+`Cutter(name, count, remove)` takes two named functions. One tells how many pieces an input has. The
+other removes the pieces `start..end` from a copy, and is never asked for a run that's empty or out
+of range.
+
+```stet
+import local/metamorphic { Cutter, Relation, check }
+
+// This should find the smallest multiple of 700, but it takes the first.
+fn smallest_multiple(items: List<Int>) -> Int { items.first_where(item => item % 700 == 0) else 0 }
+
+fn reorder(edit items: List<Int>) { items.reverse() }
+fn count_items(items: List<Int>) -> Int { items.size }
+fn remove_items(edit items: List<Int>, start: Int, end: Int) { items.remove_range(start, end) }
+
+test "two of 2,000 items are enough to show the bug" {
+  report = check(
+    [Relation("reorder", :keeps, reorder)],
+    [List.filled_by(2000, at => at + 1)],
+    smallest_multiple,
+    cutters: [Cutter("items", count_items, remove_items)],
+  )
+
+  expect "{report}" == """
+    FAILED: 0 chains passed, 3 failed.
+
+    The output should be exactly what it was. This failed 3 times.
+      from:   inputs[0]
+      shrunk: items 2,000 to 2
+      input:  [700, 1400]
+      output: 700
+        step: reorder (keeps)
+      input:  [1400, 700]
+      output: 1400
+    """
+}
+```
+
+Once all chains have run, each failure is shrunk by itself, with long runs first. A try cuts its
+first input and takes its steps again, without the lead-up.
+- A cut that doesn't lower the total of all the ways' counts is declined, and your function isn't
+  called for it. So to keep inputs valid, have `remove` leave the input alone. Do that for any input
+  on which your code would panic, such as an empty one, since a panic ends the run.
+- A try is kept if every step changes its input, the steps together break their promise, and no
+  shorter part of them does. It isn't kept if your function fails, which doesn't stop the run here,
+  or if it has an undefined output and the original example had none.
+- Random steps first repeat the choices of the example that's being cut. If that try isn't kept, the
+  cut gets up to 20 more, with fresh choices.
+- Shrinking ends when no single piece of the latest example can go. If `max_shrink_calls` stops it
+  sooner, the latest example stands, and the "shrunk:" line ends with ", stopped at the limit".
+
+Every form of the text shows the shrunk example, and its "from:" line still says where the original
+came from. `failure.shrunk` has its `before` and `after`, each way's `original` and `shrunk` count in
+`pieces`, and `is_stopped_at_limit`. If no cut was kept, it's the original example. With no way to
+cut, it's none. The rest of the report is what it would be without shrinking.
+
+**Its limits:**
+- The result needn't be the smallest possible.
+- A failure that needs one particular random choice among thousands may shrink little.
+- A declined cut uses no call, but does copy the input. If nearly all are declined, the time grows
+  with the square of the size: 0.3 s for 20,000 numbers, and 50 s for 200,000.
 
 ## What's proved
 **Judging a chain,** from its measured outputs:
@@ -169,8 +235,19 @@ they were made, are only tested.
 - `require_pass` and `require_pass_with` succeed just when the report has no failures, has a
   relation, and shows that each one applied and was never skipped.
 
-The code for steps and reports is generic. It was proved for sample types and functions, and not for
-yours.
+**Shrinking** one failure, given its example, its steps and a tolerance:
+- It ends, if your own functions do. No way is asked for a run that's empty or out of range.
+- The result is the original example, or has fewer pieces in all. Then its two outputs are what the
+  function gives for its two inputs, and they break the promise of those steps.
+- The counts are what your ways give for the first input, before shrinking and after.
+- Every failure gets a shrunk example, and nothing else that the run found or counted changes.
+
+That your transformations lead from one shrunk input to the other, each changing the input and with
+no shorter failing part, and that a failure is shrunk by its own steps and your tolerance, are only
+tested.
+
+The code for steps, reports and shrinking is generic. It was proved for sample types and functions,
+and not for yours.
 
 ## What's only tested
 The proofs don't say which chains are run, so they'd hold for a run that tried nothing. These are
@@ -182,5 +259,12 @@ tested, by examples and by comparing whole runs with a slow model (tests/model.t
   changed nothing or were skipped, and of chains that made no claim or came back to the start.
 - The report's text, that a failed test holds it, and that a failure of your function stops the run.
 
-A `Ratio`'s bottom, a `Tolerance` and the lengths in `Options` are checked at run time, and one
-that's out of range panics. Other panics aren't ruled out, and one in your function ends the run.
+Nor do they say which cuts are tried, so they'd hold for shrinking that kept nothing. These are tested
+by examples, and the first two also by a slow model (tests/shrinking_model.tests):
+- Shrinking stays within its limit of calls, and otherwise goes on until no single piece can go.
+- Which tries are kept when your function fails or gives an undefined output.
+- A declined cut gets no call, long runs come first, and random steps get their choices as above.
+
+A `Ratio`'s bottom, a `Tolerance`, the lengths and the limit in `Options`, and a `Cutter`'s counts are
+checked at run time, and one that's out of range panics. Other panics aren't ruled out, and one in
+your function ends the run.
