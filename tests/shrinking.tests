@@ -277,3 +277,19 @@ test "the text has every way in the order given, even one with nothing to cut" {
   uncut = tax_report(TaxReturn { incomes: [1, 2], deductions: [] }, first_income)
   expect "{uncut}".contains("\n  shrunk: incomes 2 to 2, deductions 0 to 0\n")
 }
+
+test "long runs come first, and no cut of an example is tried twice" {
+  var tried = List<List<Int>>()
+  _ = check(
+    [reversal()],
+    [one_to(6)],
+    numbers => {
+      if numbers.is_sorted() { tried.push(numbers) }
+      if numbers.size < 3 { 0 } else { numbers[0] }
+    },
+    one_step,
+    [items()],
+  )
+
+  expect tried == [one_to(6), [4, 5, 6], [6], [4], [5, 6], [4, 6], [4, 5]]
+}
