@@ -130,6 +130,26 @@ test "if either original output is undefined, a try's may be, even after one tha
   expect only_shrunk(report).before.input.size == 2
 }
 
+fn reverse_unless_ten(edit numbers: List<Int>) {
+  if numbers.size != 10 { numbers.reverse() }
+}
+
+test "an undefined output in the lead-up isn't one of the original example's" {
+  report = check(
+    [
+      Relation("append a zero", :keeps, append_zero),
+      Relation("reverse", :keeps, reverse_unless_ten),
+    ],
+    [one_to(10)],
+    numbers => if numbers.size < 4 or numbers.size == 10 { nan } else { F64(numbers[0]) },
+    Options { max_steps: 2 },
+    [items()],
+  )
+
+  failure = report.failures[1]
+  expect failure.lead_up.size == 1 and (try failure.shrunk).before.input.size == 4
+}
+
 type TooFew {}
 
 test "a try isn't kept if the function fails, and the run goes on" {
