@@ -1,7 +1,7 @@
 # Notes
 
 ## Open questions
-There are none.
+- Should an amount be scaled by the steps after it? The ticket says that amounts "add up, on top of what the other steps promise", and has no case that adds and then scales. To the letter, adding 5 and then doubling would promise twice what it was, plus 5, and blame a right function, against rule 1. So it promises plus 10.
 
 ## Rules that must always hold
 1. A function that obeys my relations is never blamed, however they're chained.
@@ -15,6 +15,7 @@ There are none.
 9. A shrunk example is a real failure: my own transformations lead from its first input to its second, each changing the input, my function really gave those outputs, and they break the promise, with no shorter failing part inside.
 10. Shrinking never changes what the run found or counted.
 11. Shrinking always ends, within its limit of calls, and never with more pieces in all than it began with.
+12. With no tolerance, a step that adds the wrong amount always fails.
 
 ## Other rules
 - A tie passes, for raising and for lowering.
@@ -22,6 +23,10 @@ There are none.
 - Outputs are compared exactly unless the user gives a tolerance, which is for each output.
 - A transformation that never applied makes the run incomplete. An input that nothing changes doesn't.
 - Scaling by zero promises zero, even from an infinite output.
+- Along a chain the amounts add up, each times the factors of the steps after it. So scaling by zero wipes out the amounts before it, and not those after it.
+- A step that adds is neither a raising step nor a lowering one, whatever its sign.
+- An infinite output plus any amount is that same infinity.
+- A step that adds reads "(adds 10)" or "(adds -1/2)". A promise's text ends with ", plus 3" or ", minus 1/2", or with neither if its amount is zero.
 - Going from 0.0 to -0.0 isn't a change, and nor is going from one NaN to another.
 - A draw that can't be compared, for a hidden NaN, ends the drawing, and counts once as skipped. A transformation that isn't random is tried once.
 - A chain ends at a step that changes nothing, and the function isn't called for that step. A random chain tries the other relations first.
