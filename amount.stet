@@ -1,6 +1,6 @@
 // The number that an output stands for, and the range that its right answer may lie in.
 import ./model { at_most, distance_goes_both_ways, exact, is_near, is_within, margin_of }
-import ./model { minus, plus, times }
+import ./model { minus, moved, plus, times }
 import ./ratio { Ratio }
 
 // Infinity suits an output such as "there's no route". An undefined amount, like a NaN, compares
@@ -92,6 +92,12 @@ internal fn Amount.scaled(self, factor: Ratio) -> Amount {
   }
 }
 
+internal fn Amount.plus(take self, amount: Ratio) -> Amount {
+  claim exact(result) == moved(exact(old self), amount.exact())
+
+  if self is :finite(value) { :finite(value.add(amount)) } else { self }
+}
+
 pub type Margin = F64 where it.is_finite() and it >= 0.0
 
 // From 1 up, every output would be within the tolerance of zero, so any finite ones would pass.
@@ -143,4 +149,8 @@ internal fn Span.scaled(self, factor: Ratio) -> Span {
   low = @low.scaled(factor)
   high = @high.scaled(factor)
   if factor.is_negative() { Span { low: high, high: low } } else { Span { low, high } }
+}
+
+internal fn Span.plus(take self, amount: Ratio) -> Span {
+  Span { low: @low.plus(amount), high: @high.plus(amount) }
 }

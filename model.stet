@@ -50,6 +50,11 @@ internal spec fn magnitude(a: Fraction) -> Fraction {
   Fraction { top: max(a.top, -a.top), bottom: a.bottom }
 }
 
+// Adds a finite amount. An infinity stays as it is, and so does an undefined amount.
+internal spec fn moved(a: Fraction, amount: Fraction) -> Fraction {
+  if a.bottom > 0 { plus(a, amount) } else { a }
+}
+
 // Whether an output is within the tolerance of an answer. An infinity is only near itself, and an
 // undefined amount is near nothing.
 internal spec fn is_near(answer: Fraction, output: Fraction, slack: Slack) -> Bool {
@@ -74,6 +79,24 @@ internal spec fn factor_of(effects: [Effect]) -> Fraction {
   if first is :scales(factor) { times(factor.exact(), rest) } else { rest }
 }
 
+// The sum of a chain's amounts, each times the factors that come after it.
+internal spec fn amount_of(effects: [Effect]) -> Fraction {
+  claim result.bottom > 0
+
+  first = effects.first() else return Fraction { top: 0, bottom: 1 }
+  rest = amount_of(effects[1..])
+  if first is :adds(amount) {
+    plus(times(amount.exact(), factor_of(effects[1..])), rest)
+  } else {
+    rest
+  }
+}
+
+// Where a chain's factors and amounts take a first answer.
+internal spec fn carried(first: Fraction, effects: [Effect]) -> Fraction {
+  moved(times(first, factor_of(effects)), amount_of(effects))
+}
+
 // Whether some step can move the last output in this direction, which is 1 for up and -1 for down.
 internal spec fn pulls(effects: [Effect], direction: Int) -> Bool {
   first = effects.first() else return false
@@ -94,8 +117,8 @@ internal spec fn makes_claim(effects: [Effect]) -> Bool {
 // Whether a chain could have led from an answer in one span to an answer in the other.
 internal spec fn fits(effects: [Effect], before: Span, after: Span) -> Bool {
   factor = factor_of(effects)
-  least = times(exact(if factor.top < 0 { before.high } else { before.low }), factor)
-  most = times(exact(if factor.top < 0 { before.low } else { before.high }), factor)
+  least = carried(exact(if factor.top < 0 { before.high } else { before.low }), effects)
+  most = carried(exact(if factor.top < 0 { before.low } else { before.high }), effects)
   (pulls(effects, -1) or at_most(least, exact(after.high)))
     and (pulls(effects, 1) or at_most(exact(after.low), most))
 }

@@ -1,11 +1,11 @@
 // What one step does to the output, and what follows for the two ends of a chain of steps.
 import ./amount { Span }
-import ./model { factor_of, fits, is_mixed, makes_claim, no_claim_spreads, pulls }
+import ./model { amount_of, factor_of, fits, is_mixed, makes_claim, no_claim_spreads, pulls }
 import ./ratio { Ratio }
 
 // A tie is allowed: a step that `raises` never lowers the output, and one that `lowers` never
-// raises it.
-pub type Effect = keeps | raises | lowers | scales(Ratio)
+// raises it. One that `adds` counts as neither, whatever its sign.
+pub type Effect = keeps | raises | lowers | scales(Ratio) | adds(Ratio)
 
 Effect is Shown {
   fn text(self) -> Text {
@@ -14,6 +14,7 @@ Effect is Shown {
       :raises => "raises"
       :lowers => "lowers"
       :scales(factor) => "scales by {factor}"
+      :adds(amount) => "adds {amount}"
     }
   }
 }
@@ -24,10 +25,12 @@ pub table Bound | words: Str {
   at_most       | "at most"
 }
 
-// A chain's last output has to be exactly, at least or at most `factor` times its first.
+// A chain's last output has to be exactly, at least or at most `factor` times its first, plus
+// `amount`.
 pub type Promise {
   pub readonly bound: Bound,
   pub readonly factor: Ratio,
+  pub readonly amount: Ratio,
   has_raising: Bool,
   has_lowering: Bool,
 }
@@ -35,7 +38,9 @@ pub type Promise {
 Promise is Shown {
   fn text(self) -> Text {
     times = if @factor == Ratio(1) { "" } else { "{@factor} times " }
-    "{@bound.words} {times}what it was"
+    sign = if @amount.is_negative() { "minus" } else { "plus" }
+    added = if @amount.is_zero() { "" } else { ", {sign} {@amount.abs()}" }
+    "{@bound.words} {times}what it was{added}"
   }
 }
 
@@ -56,7 +61,13 @@ pub fn Promise.of(effects: [Effect]) -> Promise? {
 }
 
 internal fn Promise.of_no_steps() -> Promise {
-  Promise { bound: :exactly, factor: Ratio(1), has_raising: false, has_lowering: false }
+  Promise {
+    bound: :exactly,
+    factor: Ratio(1),
+    amount: Ratio(0),
+    has_raising: false,
+    has_lowering: false,
+  }
 }
 
 // Returns the promise of this chain with one more step at its start. If that's none, it's none for
@@ -65,6 +76,8 @@ internal fn Promise.preceded_by(take self, effect: Effect) -> Promise? {
   match effect {
     :keeps => self
     :scales(factor) => Promise { ..self, factor: factor.mul(@factor) }
+    // The rest of the chain scales this amount too, so adding 5 and then doubling adds 10.
+    :adds(amount) => Promise { ..self, amount: amount.mul(@factor).add(@amount) }
     :raises if @has_lowering => none
     :lowers if @has_raising => none
     :raises => Promise { ..self, bound: try @bound_after(is_rise: true), has_raising: true }
@@ -86,7 +99,7 @@ internal fn Promise.allows(self, before: Span, after: Span) -> Bool {
     if @describes(effects) { result == fits(effects, before, after) }
   }
 
-  expected = before.scaled(@factor)
+  expected = before.scaled(@factor).plus(@amount)
   is_high_enough = @bound == :at_most or expected.low.is_at_most(after.high)
   is_low_enough = @bound == :at_least or after.low.is_at_most(expected.high)
   is_high_enough and is_low_enough
@@ -96,6 +109,7 @@ internal fn Promise.allows(self, before: Span, after: Span) -> Bool {
 internal spec fn Promise.describes(self, effects: [Effect]) -> Bool {
   makes_claim(effects)
     and @factor.exact() == factor_of(effects)
+    and @amount.exact() == amount_of(effects)
     and (@bound == :at_least) == pulls(effects, 1)
     and (@bound == :at_most) == pulls(effects, -1)
     and @has_raising == effects.any(effect => effect is :raises)

@@ -3,7 +3,7 @@
 import random { Rng }
 import ./amount { Amount, Span }
 import ./model { Fraction, at_most, exact, factor_of, is_broken, is_defined, is_same, is_within }
-import ./model { pulls, times }
+import ./model { moved, pulls, times }
 import ./promise { Effect }
 import ./relation { Relation }
 
@@ -14,6 +14,7 @@ spec fn obeys(effect: Effect, before: Fraction, after: Fraction) -> Bool {
     :raises => at_most(before, after)
     :lowers => at_most(after, before)
     :scales(factor) => is_same(times(before, factor.exact()), after)
+    :adds(amount) => is_same(moved(before, amount.exact()), after)
   }
 }
 

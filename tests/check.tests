@@ -233,6 +233,7 @@ test "an undefined output breaks every relation, before its step or after it" {
     debit(),
     doubling(),
     Relation("wipe", :scales(Ratio(0)), multiply(_, 0)),
+    Relation("add 5", :adds(Ratio(5)), append(_, 5)),
   )
   is_before = each(true, false)
   options = Options { max_steps: 1, tolerance: Tolerance { absolute: 1e300, relative: 0.99 } }

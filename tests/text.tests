@@ -129,6 +129,8 @@ test "the report names just the relations that had a step skipped, whatever else
 test "each effect has its own words" {
   effects: List<Effect> = [:keeps, :raises, :lowers, :scales(Ratio(-6, 4))]
   expect effects.map(effect => "{effect}") == ["keeps", "raises", "lowers", "scales by -3/2"]
+  added: List<Effect> = [:adds(Ratio(10)), :adds(Ratio(-2, 4)), :adds(Ratio(0))]
+  expect added.map(effect => "{effect}") == ["adds 10", "adds -1/2", "adds 0"]
 }
 
 test "the user can say how to show what can't be printed" {
