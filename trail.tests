@@ -39,7 +39,7 @@ test "rewinding forgets a failure" {
 }
 
 type Drift = Int where -3 <= it <= 3
-type Kind = keeps | raises | lowers | doubles | negates
+type Kind = keeps | raises | lowers | doubles | negates | adds_five
 
 test "the parts that are found are just the failing ones with no other inside" (
   moves: List<(Kind, Drift)>,
@@ -52,9 +52,10 @@ test "the parts that are found are just the failing ones with no other inside" (
       :lowers => (Effect.lowers, 1)
       :doubles => (Effect.scales(Ratio(2)), 2)
       :negates => (Effect.scales(Ratio(-1)), -1)
+      :adds_five => (Effect.adds(Ratio(5)), 1)
     }
 
-    output = outputs[effects.size] * factor + drift
+    output = outputs[effects.size] * factor + drift + if kind == :adds_five { 5 } else { 0 }
     effects.push(effect)
     outputs.push(output)
     steps.push((effect, output))

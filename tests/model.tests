@@ -7,7 +7,7 @@ import random { Rng }
 type Input = Int where 0 <= it < 6
 type Output = Int where -4 <= it <= 4
 type Leeway = Int where 0 <= it <= 1
-type Kind = keeps | raises | lowers | doubles | negates | wipes
+type Kind = keeps | raises | lowers | doubles | negates | wipes | adds_two | takes_half
 data Move { kind: Kind, targets: [Input; 6], is_random: Bool }
 
 data World {
@@ -26,12 +26,19 @@ table factor_of(kind: Kind) -> Int {
   else     => 1
 }
 
+table halves_added(kind: Kind) -> Int {
+  :adds_two   => 4
+  :takes_half => -1
+  else        => 0
+}
+
 fn effect_of(kind: Kind) -> Effect {
   match kind {
     :keeps => :keeps
     :raises => :raises
     :lowers => :lowers
     :doubles | :negates | :wipes => :scales(Ratio(factor_of(kind)))
+    :adds_two | :takes_half => :adds(Ratio(halves_added(kind), 2))
   }
 }
 
@@ -64,6 +71,9 @@ fn World.inputs_along(self, start: Int, path: [Int]) -> List<Int> {
 
 const far = 1_000_000
 
+// Later steps may add to an end that's far away, but never enough to bring it near.
+fn is_far(end: Int) -> Bool { end.abs() > far / 2 }
+
 // The least and the most that the right answer can be, counted in halves.
 fn World.around(self, output: Int) -> (Int, Int) {
   margin = 2 * @leeway + @relative_halves * output.abs()
@@ -78,12 +88,12 @@ fn World.reach(self, first: Int, path: [Int]) -> (Int, Int)? {
   (least, most) = @around(first)
   var low = least, high = most
   for kind in kinds {
-    ends = [low * factor_of(kind), high * factor_of(kind)]
+    ends = [low, high].map(end => end * factor_of(kind) + halves_added(kind))
     low = if kind == :lowers { -far } else { min(ends[0], ends[1]) }
     high = if kind == :raises { far } else { max(ends[0], ends[1]) }
   }
 
-  if low <= -far and high >= far { none } else { (low, high) }
+  if is_far(low) and is_far(high) { none } else { (low, high) }
 }
 
 fn World.is_broken(self, start: Int, path: [Int]) -> Bool {
@@ -104,11 +114,16 @@ fn World.broken_parts(self, start: Int, path: [Int]) -> Int {
   count
 }
 
-fn World.promise_of(self, path: [Int]) -> (Bound, Ratio) {
+fn World.promise_of(self, path: [Int]) -> (Bound, Ratio, Ratio) {
   (low, high) = @reach(0, path) else panic("a part that failed made a claim")
-  var factor = 1
-  for index in path { factor *= factor_of(@moves[index].kind) }
-  (if high >= far { :at_least } else if low <= -far { :at_most } else { :exactly }, Ratio(factor))
+  var factor = 1, halves = 0
+  for kind in path.map(index => @moves[index].kind) {
+    factor *= factor_of(kind)
+    halves = halves * factor_of(kind) + halves_added(kind)
+  }
+
+  bound: Bound = if is_far(high) { :at_least } else if is_far(low) { :at_most } else { :exactly }
+  (bound, Ratio(factor), Ratio(halves, 2))
 }
 
 fn World.steps_of(self, path: [Int]) -> List<Step> {
@@ -183,7 +198,8 @@ fn World.expect_failures(self, report: Report<Place, Int>, sightings: [Sighting]
     expect failure.steps == @steps_of(example.part) and failure.times == groups[at].size
     expect failure.input_index == example.input_index
     expect failure.lead_up == @steps_of(example.lead_up)
-    expect (failure.promise.bound, failure.promise.factor) == @promise_of(example.part)
+    expect (failure.promise.bound, failure.promise.factor, failure.promise.amount)
+      == @promise_of(example.part)
 
     expect @is_sample_at(failure.before, example.input_index, example.lead_up)
     expect @is_sample_at(failure.after, example.input_index, example.lead_up + example.part)

@@ -11,6 +11,7 @@ table Move  | effect: Effect {
   deal      | :raises
   add       | :keeps
   add_drawn | :lowers
+  warm      | :adds(Ratio(1))
 }
 
 // Every input that a move can lead to.
@@ -20,6 +21,7 @@ fn results_of(move: Move, piles: Piles) -> List<Piles> {
     :turn => [[left.reversed(), right]]
     :deal => [[left[min(1, left.size)..], right + left.first_items(1)]]
     :add => [[left + [1], right]]
+    :warm => [[left.map(number => number + 1), right]]
     :add_drawn => [[left, right + [1]], [left, right + [2]], piles]
   }
 }
@@ -78,7 +80,7 @@ fn World.is_broken(self, moves: [Move], first: Int?, last: Int?) -> Bool {
   may_rise = moves.has(:deal)
   may_fall = moves.has(:add_drawn)
   if may_rise and may_fall { return false }
-  rise = (last else return true) - (first else return true)
+  rise = (last else return true) - (first else return true) - moves.count(move => move == :warm)
   (rise > 2 * @leeway and not may_rise) or (rise < -2 * @leeway and not may_fall)
 }
 
