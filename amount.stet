@@ -152,5 +152,7 @@ internal fn Span.scaled(self, factor: Ratio) -> Span {
 }
 
 internal fn Span.plus(take self, amount: Ratio) -> Span {
+  // Most chains add nothing, and the sums would double their time.
+  if amount.is_zero() { return self }
   Span { low: @low.plus(amount), high: @high.plus(amount) }
 }
