@@ -77,7 +77,7 @@ internal fn Promise.preceded_by(take self, effect: Effect) -> Promise? {
     :keeps => self
     :scales(factor) => Promise { ..self, factor: factor.mul(@factor) }
     // The rest of the chain scales this amount too, so adding 5 and then doubling adds 10.
-    :adds(amount) => Promise { ..self, amount: amount.mul(@factor).add(@amount) }
+    :adds(amount) => Promise { ..self, amount: amount.mul(@factor).add_compactly(@amount) }
     :raises if @has_lowering => none
     :lowers if @has_raising => none
     :raises => Promise { ..self, bound: try @bound_after(is_rise: true), has_raising: true }

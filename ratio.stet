@@ -1,7 +1,7 @@
 // Exact fractions of any size. Every integer, Decimal and finite float is one, so comparing outputs
 // and multiplying a chain's factors never rounds or overflows.
 import big { Integer }
-import ./model { Fraction }
+import ./model { Fraction, is_same, plus }
 
 // A fraction isn't kept in lowest terms, so `==` compares values and not fields.
 pub type Ratio { top: Integer, bottom: Integer }
@@ -21,7 +21,9 @@ Ratio is Shown {
 }
 
 fn divide_exactly(number: Integer, divisor: Integer) -> Integer {
-  (number.div_rem_floor(divisor) else panic("a fraction's bottom is never zero")).quotient
+  division = number.div_rem_floor(divisor) else panic("a fraction's bottom is never zero")
+  if not division.remainder.is_zero() { panic("a common divisor leaves no remainder") }
+  division.quotient
 }
 
 pub fn Ratio.new(top: i128, bottom: Int = 1) -> Ratio {
@@ -76,6 +78,17 @@ internal fn Ratio.add(self, other: Ratio) -> Ratio {
     top: @top.mul(other.bottom).add(other.top.mul(@bottom)),
     bottom: @bottom.mul(other.bottom),
   }
+}
+
+// The same sum, over the least common multiple of the bottoms. That's slower for one sum, but keeps
+// a long running total short.
+internal fn Ratio.add_compactly(self, other: Ratio) -> Ratio {
+  claim is_same(result.exact(), plus(@exact(), other.exact()))
+
+  shared = @bottom.magnitude.gcd(other.bottom.magnitude).to_integer()
+  own_part = divide_exactly(@bottom, shared)
+  other_part = divide_exactly(other.bottom, shared)
+  Ratio { top: @top.mul(other_part).add(other.top.mul(own_part)), bottom: @bottom.mul(other_part) }
 }
 
 internal fn Ratio.mul(self, other: Ratio) -> Ratio {

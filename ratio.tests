@@ -4,11 +4,21 @@ test "arithmetic agrees with fractions of Ints" (a: i16, b: Bottom, c: i16, d: B
   left = Ratio(a, b)
   right = Ratio(c, d)
   expect left.add(right) == Ratio(Int(a) * d + Int(c) * b, Int(b) * d)
+  expect left.add_compactly(right) == Ratio(Int(a) * d + Int(c) * b, Int(b) * d)
   expect left.mul(right) == Ratio(Int(a) * c, Int(b) * d)
   expect left.negated() == Ratio(-Int(a), b) and left.abs() == Ratio(Int(a).abs(), b)
   expect left.is_at_most(right) == (Int(a) * d <= Int(c) * b)
   expect (left == right) == (Int(a) * d == Int(c) * b)
   expect left.is_zero() == (a == 0) and left.is_negative() == (a < 0)
+}
+
+test "a running total's bottom doesn't grow with each sum" {
+  var total = Ratio(0)
+  for _ in 0..600 {
+    total = total.add_compactly(Ratio(1, 4)).add_compactly(Ratio(-1, 6))
+  }
+
+  expect total == Ratio(50) and total.bottom.to_int() == 12
 }
 
 test "a fraction prints in lowest terms" {
