@@ -1,6 +1,7 @@
 // What one step does to the output, and what follows for the two ends of a chain of steps.
 import ./amount { Span }
 import ./model { amount_of, factor_of, fits, is_mixed, makes_claim, no_claim_spreads, pulls }
+import ./model { exact, is_same, same_amounts_move_alike }
 import ./ratio { Ratio }
 
 // A tie is allowed: a step that `raises` never lowers the output, and one that `lowers` never
@@ -97,6 +98,22 @@ fn Promise.bound_after(self, is_rise: Bool) -> Bound? {
 internal fn Promise.allows(self, before: Span, after: Span) -> Bool {
   claim every effects: [Effect] {
     if @describes(effects) { result == fits(effects, before, after) }
+  } by {
+    if @describes(effects) {
+      spec scaled = before.scaled(@factor)
+      same_amounts_move_alike(
+        exact(scaled.low),
+        @amount.exact(),
+        amount_of(effects),
+        exact(after.high),
+      )
+      same_amounts_move_alike(
+        exact(scaled.high),
+        @amount.exact(),
+        amount_of(effects),
+        exact(after.low),
+      )
+    }
   }
 
   expected = before.scaled(@factor).plus(@amount)
@@ -109,7 +126,7 @@ internal fn Promise.allows(self, before: Span, after: Span) -> Bool {
 internal spec fn Promise.describes(self, effects: [Effect]) -> Bool {
   makes_claim(effects)
     and @factor.exact() == factor_of(effects)
-    and @amount.exact() == amount_of(effects)
+    and is_same(@amount.exact(), amount_of(effects))
     and (@bound == :at_least) == pulls(effects, 1)
     and (@bound == :at_most) == pulls(effects, -1)
     and @has_raising == effects.any(effect => effect is :raises)

@@ -3,8 +3,10 @@
 import random { Rng }
 import ./amount { Amount, Span }
 import ./model { Fraction, at_most, exact, factor_of, is_broken, is_defined, is_same, is_within }
-import ./model { moved, pulls, times }
+import ./model { amount_of, carried, moved, moving_keeps_order, order_is_transitive, plus, pulls }
+import ./model { same_compares_alike, times }
 import ./promise { Effect }
+import ./ratio { Ratio }
 import ./relation { Relation }
 
 // What each effect means for one step.
@@ -41,14 +43,14 @@ pub proof fn right_answers_are_never_blamed(
   factor = factor_of(effects)
   first = exact(answers[0])
   last = exact(answers[effects.size])
-  scaling_keeps_order(exact(before.low), first, factor)
-  scaling_keeps_order(first, exact(before.high), factor)
-  least = times(exact(if factor.top < 0 { before.high } else { before.low }), factor)
-  most = times(exact(if factor.top < 0 { before.low } else { before.high }), factor)
+  carrying_keeps_order(exact(before.low), first, effects)
+  carrying_keeps_order(first, exact(before.high), effects)
+  least = carried(exact(if factor.top < 0 { before.high } else { before.low }), effects)
+  most = carried(exact(if factor.top < 0 { before.low } else { before.high }), effects)
 
-  // The scaled answer lies between those two, and the last answer is on its promised side.
-  order_is_transitive(least, times(first, factor), last)
-  order_is_transitive(last, times(first, factor), most)
+  // The carried answer lies between those two, and the last answer is on its promised side.
+  order_is_transitive(least, carried(first, effects), last)
+  order_is_transitive(last, carried(first, effects), most)
 }
 
 // With no tolerance, a step that doesn't do what the user said is always broken.
@@ -58,9 +60,23 @@ pub proof fn a_wrong_step_is_never_excused(effect: Effect, before: Span, after: 
   claim is_broken([effect], before, after) == not obeys(effect, exact(before.low), exact(after.low))
 }
 
-// Whether `last` is on the right side of `first` times the chain's factor.
+// The same for adding, in whole numbers, so that it doesn't rest on the model's own sums.
+pub proof fn only_the_right_amount_passes(amount: Ratio, before: Int, after: Int) {
+  spec first = Span { low: Amount.of(before), high: Amount.of(before) }
+  spec last = Span { low: Amount.of(after), high: Amount.of(after) }
+
+  claim is_broken([:adds(amount)], first, last)
+    == ((after - before) * amount.exact().bottom != amount.exact().top)
+}
+
+// A chain with no step that adds is never asked for an amount.
+pub proof fn amounts_come_only_from_adding(effects: [Effect]) {
+  claim if not effects.any(effect => effect is :adds(_)) { amount_of(effects).top == 0 }
+}
+
+// Whether `last` is on the right side of `first` times the chain's factor, plus its amount.
 spec fn ends_agree(effects: [Effect], first: Fraction, last: Fraction) -> Bool {
-  expected = times(first, factor_of(effects))
+  expected = carried(first, effects)
   (pulls(effects, -1) or at_most(expected, last)) and (pulls(effects, 1) or at_most(last, expected))
 }
 
@@ -80,17 +96,70 @@ proof fn one_more_step(effects: [Effect], first: Fraction, second: Fraction, las
 
   claim ends_agree(effects, first, last)
 
-  rest = factor_of(effects[1..])
-  stepped = if effects[0] is :scales(factor) { times(first, factor.exact()) } else { first }
-  scaling_keeps_order(stepped, second, rest)
-  scaling_keeps_order(second, stepped, rest)
-  order_is_transitive(times(stepped, rest), times(second, rest), last)
-  order_is_transitive(last, times(second, rest), times(stepped, rest))
-  if effects[0] is :scales(factor) { scaling_twice(first, factor.exact(), rest) }
+  rest = effects[1..]
+  next = stepped(first, effects[0])
+  carrying_keeps_order(next, second, rest)
+  carrying_keeps_order(second, next, rest)
+  order_is_transitive(carried(next, rest), carried(second, rest), last)
+  order_is_transitive(last, carried(second, rest), carried(next, rest))
+  carrying_goes_step_by_step(first, effects)
+  same_compares_alike(carried(next, rest), carried(first, effects), last)
 }
 
-proof fn order_is_transitive(a: Fraction, b: Fraction, c: Fraction) {
-  claim if at_most(a, b) and at_most(b, c) { at_most(a, c) }
+// Where one step takes an answer, leaving out any rise or fall.
+spec fn stepped(a: Fraction, effect: Effect) -> Fraction {
+  match effect {
+    :keeps | :raises | :lowers => a
+    :scales(factor) => times(a, factor.exact())
+    :adds(amount) => moved(a, amount.exact())
+  }
+}
+
+proof fn carrying_goes_step_by_step(a: Fraction, effects: [Effect]) {
+  require effects.size > 0, is_defined(a)
+
+  claim is_same(carried(stepped(a, effects[0]), effects[1..]), carried(a, effects))
+
+  later = factor_of(effects[1..])
+  added = amount_of(effects[1..])
+  if effects[0] is :adds(amount) { adding_first(a, amount.exact(), later, added) }
+  if effects[0] is :scales(factor) {
+    scaling_twice(a, factor.exact(), later)
+    in_turn = times(times(a, factor.exact()), later)
+    at_once = times(a, times(factor.exact(), later))
+    moving_keeps_order(in_turn, at_once, added)
+    moving_keeps_order(at_once, in_turn, added)
+  }
+}
+
+proof fn adding_first(a: Fraction, amount: Fraction, factor: Fraction, added: Fraction) {
+  require is_defined(a), amount.bottom > 0, factor.bottom > 0, added.bottom > 0
+
+  spec in_turn = moved(times(moved(a, amount), factor), added)
+  spec at_once = moved(times(a, factor), plus(times(amount, factor), added))
+
+  claim is_same(in_turn, at_once)
+
+  if a.bottom > 0 {
+    prove at_once.top == in_turn.top * factor.bottom
+    prove at_once.bottom == in_turn.bottom * factor.bottom
+    prove in_turn.bottom > 0
+  } else if factor.top == 0 {
+    prove in_turn.top * at_once.bottom == at_once.top * in_turn.bottom
+  } else {
+    prove in_turn == at_once
+  }
+}
+
+proof fn carrying_keeps_order(a: Fraction, b: Fraction, effects: [Effect]) {
+  spec factor = factor_of(effects)
+
+  claim if at_most(a, b) and factor.top >= 0 { at_most(carried(a, effects), carried(b, effects)) }
+  claim if at_most(a, b) and factor.top <= 0 { at_most(carried(b, effects), carried(a, effects)) }
+
+  scaling_keeps_order(a, b, factor)
+  moving_keeps_order(times(a, factor), times(b, factor), amount_of(effects))
+  moving_keeps_order(times(b, factor), times(a, factor), amount_of(effects))
 }
 
 proof fn scaling_keeps_order(a: Fraction, b: Fraction, factor: Fraction) {

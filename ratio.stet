@@ -1,7 +1,7 @@
 // Exact fractions of any size. Every integer, Decimal and finite float is one, so comparing outputs
 // and multiplying a chain's factors never rounds or overflows.
 import big { Integer }
-import ./model { Fraction, is_same, plus }
+import ./model { Fraction, is_same, plus, same_amounts_move_alike }
 
 // A fraction isn't kept in lowest terms, so `==` compares values and not fields.
 pub type Ratio { top: Integer, bottom: Integer }
@@ -21,6 +21,8 @@ Ratio is Shown {
 }
 
 fn divide_exactly(number: Integer, divisor: Integer) -> Integer {
+  claim result.value() * divisor.value() == number.value()
+
   division = number.div_rem_floor(divisor) else panic("a fraction's bottom is never zero")
   if not division.remainder.is_zero() { panic("a common divisor leaves no remainder") }
   division.quotient
@@ -83,12 +85,29 @@ internal fn Ratio.add(self, other: Ratio) -> Ratio {
 // The same sum, over the least common multiple of the bottoms. That's slower for one sum, but keeps
 // a long running total short.
 internal fn Ratio.add_compactly(self, other: Ratio) -> Ratio {
-  claim is_same(result.exact(), plus(@exact(), other.exact()))
+  // It's the sum however `other` is written.
+  claim every same: Fraction {
+    if same.bottom > 0 and is_same(other.exact(), same) {
+      is_same(result.exact(), plus(@exact(), same))
+    }
+  } by {
+    if same.bottom > 0 and is_same(other.exact(), same) {
+      same_amounts_move_alike(@exact(), other.exact(), same, result.exact())
+    }
+  }
 
   shared = @bottom.magnitude.gcd(other.bottom.magnitude).to_integer()
   own_part = divide_exactly(@bottom, shared)
   other_part = divide_exactly(other.bottom, shared)
-  Ratio { top: @top.mul(other_part).add(other.top.mul(own_part)), bottom: @bottom.mul(other_part) }
+  sum = Ratio {
+    top: @top.mul(other_part).add(other.top.mul(own_part)),
+    bottom: @bottom.mul(other_part),
+  }
+
+  prove plus(@exact(), other.exact()).top == sum.top.value() * shared.value()
+  prove plus(@exact(), other.exact()).bottom == sum.bottom.value() * shared.value()
+  prove is_same(sum.exact(), plus(@exact(), other.exact()))
+  sum
 }
 
 internal fn Ratio.mul(self, other: Ratio) -> Ratio {
