@@ -116,8 +116,6 @@ internal spec fn makes_claim(effects: [Effect]) -> Bool {
 
 // Whether a chain could have led from an answer in one span to an answer in the other.
 internal spec fn fits(effects: [Effect], before: Span, after: Span) -> Bool {
-  opaque
-
   factor = factor_of(effects)
   least = carried(exact(if factor.top < 0 { before.high } else { before.low }), effects)
   most = carried(exact(if factor.top < 0 { before.low } else { before.high }), effects)
@@ -145,32 +143,7 @@ internal proof fn distance_goes_both_ways(a: Fraction, center: Fraction, margin:
     == (at_most(minus(center, margin), a) and at_most(a, plus(center, margin)))
 }
 
-internal proof fn order_is_transitive(a: Fraction, b: Fraction, c: Fraction) {
-  claim if at_most(a, b) and at_most(b, c) { at_most(a, c) }
-}
-
-internal proof fn moving_keeps_order(a: Fraction, b: Fraction, amount: Fraction) {
-  require amount.bottom > 0
-
-  claim if at_most(a, b) { at_most(moved(a, amount), moved(b, amount)) }
-
-  if at_most(a, b) and a.bottom > 0 and b.bottom > 0 {
-    mul_monotonic(a.top * b.bottom, b.top * a.bottom, amount.bottom * amount.bottom)
-  }
-}
-
-// Two ways of writing the same number can't be told apart by comparing them with another.
-internal proof fn same_compares_alike(a: Fraction, b: Fraction, other: Fraction) {
-  require is_same(a, b)
-
-  claim at_most(a, other) == at_most(b, other) and at_most(other, a) == at_most(other, b)
-
-  order_is_transitive(a, b, other)
-  order_is_transitive(b, a, other)
-  order_is_transitive(other, a, b)
-  order_is_transitive(other, b, a)
-}
-
+// How an amount is written makes no difference to any comparison, and nor does adding zero.
 internal proof fn same_amounts_move_alike(
   a: Fraction,
   one: Fraction,
@@ -187,10 +160,6 @@ internal proof fn same_amounts_move_alike(
   }
 
   if a.bottom > 0 {
-    moving_keeps_order(one, two, a)
-    moving_keeps_order(two, one, a)
     prove moved(a, one) == moved(one, a) and moved(a, two) == moved(two, a)
-    same_compares_alike(moved(a, one), moved(a, two), other)
-    if one.top == 0 { same_compares_alike(moved(a, one), a, other) }
   }
 }

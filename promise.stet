@@ -1,7 +1,7 @@
 // What one step does to the output, and what follows for the two ends of a chain of steps.
 import ./amount { Span }
-import ./model { amount_of, factor_of, fits, is_mixed, makes_claim, no_claim_spreads, pulls }
-import ./model { exact, is_same, same_amounts_move_alike }
+import ./model { amount_of, exact, factor_of, fits, is_mixed, is_same, makes_claim }
+import ./model { no_claim_spreads, pulls, same_amounts_move_alike }
 import ./ratio { Ratio }
 
 // A tie is allowed: a step that `raises` never lowers the output, and one that `lowers` never

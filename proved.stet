@@ -2,9 +2,8 @@
 // file is only here for its proofs, and users can't import it.
 import random { Rng }
 import ./amount { Amount, Span }
-import ./model { Fraction, at_most, exact, factor_of, is_broken, is_defined, is_same, is_within }
-import ./model { amount_of, carried, moved, moving_keeps_order, order_is_transitive, plus, pulls }
-import ./model { same_compares_alike, times }
+import ./model { Fraction, amount_of, at_most, carried, exact, factor_of, is_broken, is_defined }
+import ./model { is_same, is_within, moved, plus, pulls, times }
 import ./promise { Effect }
 import ./ratio { Ratio }
 import ./relation { Relation }
@@ -103,7 +102,6 @@ proof fn one_more_step(effects: [Effect], first: Fraction, second: Fraction, las
   order_is_transitive(carried(next, rest), carried(second, rest), last)
   order_is_transitive(last, carried(second, rest), carried(next, rest))
   carrying_goes_step_by_step(first, effects)
-  same_compares_alike(carried(next, rest), carried(first, effects), last)
 }
 
 // Where one step takes an answer, leaving out any rise or fall.
@@ -127,6 +125,8 @@ proof fn carrying_goes_step_by_step(a: Fraction, effects: [Effect]) {
     scaling_twice(a, factor.exact(), later)
     in_turn = times(times(a, factor.exact()), later)
     at_once = times(a, times(factor.exact(), later))
+
+    // Each is at most the other, with the amount added too.
     moving_keeps_order(in_turn, at_once, added)
     moving_keeps_order(at_once, in_turn, added)
   }
@@ -143,11 +143,8 @@ proof fn adding_first(a: Fraction, amount: Fraction, factor: Fraction, added: Fr
   if a.bottom > 0 {
     prove at_once.top == in_turn.top * factor.bottom
     prove at_once.bottom == in_turn.bottom * factor.bottom
-    prove in_turn.bottom > 0
   } else if factor.top == 0 {
     prove in_turn.top * at_once.bottom == at_once.top * in_turn.bottom
-  } else {
-    prove in_turn == at_once
   }
 }
 
@@ -158,8 +155,20 @@ proof fn carrying_keeps_order(a: Fraction, b: Fraction, effects: [Effect]) {
   claim if at_most(a, b) and factor.top <= 0 { at_most(carried(b, effects), carried(a, effects)) }
 
   scaling_keeps_order(a, b, factor)
+
+  // There's one for each sign of the factor.
   moving_keeps_order(times(a, factor), times(b, factor), amount_of(effects))
   moving_keeps_order(times(b, factor), times(a, factor), amount_of(effects))
+}
+
+proof fn order_is_transitive(a: Fraction, b: Fraction, c: Fraction) {
+  claim if at_most(a, b) and at_most(b, c) { at_most(a, c) }
+}
+
+proof fn moving_keeps_order(a: Fraction, b: Fraction, amount: Fraction) {
+  require amount.bottom > 0
+
+  claim if at_most(a, b) { at_most(moved(a, amount), moved(b, amount)) }
 }
 
 proof fn scaling_keeps_order(a: Fraction, b: Fraction, factor: Fraction) {
