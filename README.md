@@ -1,10 +1,10 @@
 # metamorphic
 
 A Stet package for testing a function whose right answers nobody knows. You name some
-transformations of its input, and say whether each one keeps, raises, lowers or scales the output.
-The package chains them, works out what each chain must do, and runs your function along it. It
-reports the shortest part of a chain that fails, and any transformation that never applied. It can
-also shrink each failing input to the few pieces that matter.
+transformations of its input, and say whether each one keeps, raises, lowers, scales or adds to the
+output. The package chains them, works out what each chain must do, and runs your function along it.
+It reports the shortest part of a chain that fails, and any transformation that never applied. It
+can also shrink each failing input to the few pieces that matter.
 
 Add it with `stet add PATH/TO/THIS/FOLDER local/metamorphic`.
 
@@ -63,10 +63,23 @@ step, and your function is called for no other. If none does, the step counts on
 | `:raises` | the same or larger |
 | `:lowers` | the same or smaller |
 | `:scales(Ratio(3, 2))` | the old one times that fraction, which may be negative or zero |
+| `:adds(Ratio(10))` | the old one plus that fraction, which may be negative or zero |
 
 So lowering and then doubling must give at most twice the first output. A chain that both raises and
 lowers makes no claim about its ends, but its shorter parts are still judged. `Promise.of(effects)`
-says what any chain must do.
+says what any chain must do, as a `bound`, a `factor` and an `amount`.
+
+If warming every reading by 10 degrees should raise their mean by just that, write
+`Relation("warm", :adds(Ratio(10)), warm)`. Such a step counts as neither raising nor lowering,
+whatever its sign, and an infinite output plus any amount is that same infinity. Along a chain the
+amounts add up, and a later step that scales also scales them:
+
+| Steps | The output should be |
+|-|-|
+| adds 5, adds -2 | exactly what it was, plus 3 |
+| raises, adds -1/2 | at least what it was, minus 1/2 |
+| scales by 2, adds 5 | exactly 2 times what it was, plus 5 |
+| adds 5, scales by 2 | exactly 2 times what it was, plus 10 |
 
 Scaling by zero promises zero, even from an infinite output. So it doesn't suit a search that may
 find no route: "make every road free" would blame it for rightly finding none again.
@@ -204,13 +217,15 @@ cut, it's none. The rest of the report is what it would be without shrinking.
 **Judging a chain,** from its measured outputs:
 - If the right answers obey each step, and the outputs are within the tolerance of them, no part of
   the chain fails. The tolerance lets in every answer that's that close to an output, and no other.
-- With no tolerance, a step that doesn't do what you said always fails. A chain has failed just when
-  some part of it broke its promise.
+- With no tolerance, a step that doesn't do what you said, such as one that adds the wrong amount,
+  always fails. A chain has failed just when some part of it broke its promise.
+- A chain with no step that adds promises an amount of zero.
 - A chain that mixes raising with lowering makes no claim about its ends.
 - The part that's found does fail, and no shorter part inside it does.
 
 Integers of every type are measured exactly. Measuring a float or a Decimal, and reading the
-tolerance's two floats as decimals, are only tested.
+tolerance's two floats as decimals, are only tested. Summing a chain's amounts divides their bottoms
+by a common divisor, and that this leaves no remainder is checked on every call.
 
 **Counting each step** of a run:
 - A transformation whose result is the very same value as its input adds no step and counts as no
