@@ -214,55 +214,61 @@ cut, it's none. The rest of the report is what it would be without shrinking.
   with the square of the size: 0.3 s for 20,000 numbers, and 50 s for 200,000.
 
 ## What's proved
-**Judging a chain,** from its measured outputs:
+The proofs are about the parts of a run. That those parts are given your inputs, your tolerance and
+the outputs that your function returned, and that their results reach the report, is only tested.
+The rules for counting, reports and shrinking were proved for sample types and functions, and not
+for yours.
+
+**Judging a chain,** from its outputs as numbers:
 - If the right answers obey each step, and the outputs are within the tolerance of them, no part of
   the chain fails. The tolerance lets in every answer that's that close to an output, and no other.
-- With no tolerance, a step that doesn't do what you said, such as one that adds the wrong amount,
-  always fails. A chain has failed just when some part of it broke its promise.
-- A chain with no step that adds promises an amount of zero.
-- A chain that mixes raising with lowering makes no claim about its ends.
+- With no tolerance, a step that doesn't do what you said always fails. So does one that adds the
+  wrong amount, unless both outputs are the same infinity.
+- A chain has failed just when some part of it broke its promise.
 - The part that's found does fail, and no shorter part inside it does.
+- A chain that mixes raising with lowering makes no claim about its ends.
+- A chain with no step that adds promises an amount of zero.
+- An integer output is read exactly. Reading a float, a Decimal or the tolerance is only tested.
 
-Integers of every type are measured exactly. Measuring a float or a Decimal, and reading the
-tolerance's two floats as decimals, are only tested. Summing a chain's amounts divides their bottoms
-by a common divisor, and that this leaves no remainder is checked on every call.
+Adding up a chain's amounts takes a division that must leave no remainder. That's checked on every
+call.
 
 **Counting each step** of a run:
-- A transformation whose result is the very same value as its input adds no step and counts as no
-  pass, however often it's drawn. That one which isn't random applies just when it changes its input
-  is proved for an Int, a list of floats, and a Map, Set or Deque of Ints, of any size. For other
-  inputs and for random transformations, it's only tested.
-- A chain is counted as failed just when a part of it is broken. It's counted as passed just when
-  none is, it makes a claim, and it ends on a different input than it began with.
+- A transformation that leaves its input just as it was adds no step and counts as no pass, however
+  often it's drawn.
+- A transformation applies just when it changes its input. This is proved for one that isn't random,
+  on an Int, a list of floats, or a Map, Set or Deque of Ints. Noticing a change is only tested for
+  other inputs, and for random transformations.
+- A chain is counted as failed just when a part of it fails. It's counted as passed just when no
+  part fails, it makes a claim, and a change is noticed between its first input and its last.
 - A relation is only credited or blamed for a step that it took, by whether that step alone held.
-- When a failing part is recorded, its example gets the inputs and outputs at that part's two ends,
-  and its steps and lead-up in order, unless an example with no longer a lead-up is already kept.
-
-That the outputs which are judged and shown are the ones that your function returned for those
-inputs, that every failing part gets recorded, and that the counts and examples reach the report as
-they were made, are only tested.
+- When a failing part is kept as an example, it gets the inputs and outputs at its two ends, its
+  steps, and the steps that led there. It only replaces an example that took more steps to reach.
+  That no failing part is left out is only tested.
 
 **The report** that `check` or `check_by` returns:
 - It has a failure just when it counts a failed chain.
 - Each failure has at least one step, and holds the promise of all its steps together. So none is
   for a chain that mixes raising with lowering.
-- `never_applied()` names every relation whose tally has no pass and no failure, and no other.
-- `require_pass` and `require_pass_with` succeed just when the report has no failures, has a
-  relation, and shows that each one applied and was never skipped.
+- `never_applied()` names every tally that has no pass and no failure, and no other.
+- `require_pass` and `require_pass_with` succeed just when the report has no failures, has a tally,
+  and every tally shows a step that applied and none that was skipped.
 
-**Shrinking** one failure, given its example, its steps and a tolerance:
-- It ends, if your own functions do. No way is asked for a run that's empty or out of range.
-- The result is the original example, or has fewer pieces in all. Then its two outputs are what the
-  function gives for its two inputs, and they break the promise of those steps.
-- The counts are what your ways give for the first input, before shrinking and after.
-- Every failure gets a shrunk example, and nothing else that the run found or counted changes.
+That each of your relations has its own tally, under its name, is only tested.
 
-That your transformations lead from one shrunk input to the other, each changing the input and with
-no shorter failing part, and that a failure is shrunk by its own steps and your tolerance, are only
-tested.
+**Shrinking,** for a function that always gives the same output for the same input:
+- It ends, if your own functions do.
+- The result is the original example, or one with fewer pieces in all whose two outputs break the
+  promise. Those outputs are what the function gives for its two inputs.
+- The pieces that are reported are those counted in the first input, before shrinking and after. No
+  cut is empty, or reaches outside the pieces that were counted.
+- It gives every failure a shrunk example, and changes nothing else that the run found or counted.
 
-The code for steps, reports and shrinking is generic. It was proved for sample types and functions,
-and not for yours.
+These parts of shrinking are only tested:
+- `check` and `check_by` run it whenever you give a way to cut, with each failure's own steps.
+- The counts are the ones that your `count` returned, and your `remove` gets the cut that was chosen.
+- Your transformations lead from one shrunk input to the other, each changes the input, and no
+  shorter part of them fails.
 
 ## What's only tested
 The proofs don't say which chains are run, so they'd hold for a run that tried nothing. These are
