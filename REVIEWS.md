@@ -62,3 +62,69 @@ returns that list's first item, or 0. The times are of a built program.
 4. **Should a hidden NaN skip a step that plainly changed another field?** With a private NaN in one
    part of the input, adding 1 to a public Int beside it is skipped, and listed under "Never applied".
    The run is incomplete and says why, so no bug is hidden, but none can be found on that input.
+
+## 2027-01-07, a second look, of 0cdaccd
+I found one more bug, which is slowness on inputs that share a large value, and no wrong verdict that
+the docs rule out. The code hasn't changed since the review above, so its bug is still open.
+
+**Tried,** from a new project that added the package, and where that review didn't look:
+- A reordered Map in a Box, a refined type, a variant, and records with `pub` or `pub readonly` fields.
+- Inputs that are or hold a `json.Tree`, a `SortedMap`, a `big.Integer`, a distinct float with a NaN,
+  a stored function, times, text with newlines, and a linked list 1,000,000 deep.
+- Reading and comparing a promise's amount from another package, and ending `main` with a report.
+- 10,000 totals of floats that are rounded to the cent.
+- The time of 100,000 inputs, of 1,000 relations, and of inputs that share their parts.
+- The time of shrinking a random step that seldom applies, and the memory of thousands of failures.
+
+### Bug: a check takes minutes when its inputs share a large Frozen value that no step touches
+A `Frozen` is Stet's way to share a large value, such as the map of a route search, and copying one
+or comparing it with its copy by `==` takes no time. So a check should take about as long as the
+function and the steps do. The verdicts below are right, but each step takes as long as reading the
+whole shared value, and README.md gives no such limit. The times are of a built program, with the
+default options.
+
+1. A hundred trips share a map of a million towns:
+   ```
+   data Trip { roads: Frozen<List<List<Int>>>, town: Int, toll: Int }
+   fn cost(trip: Trip) -> Int { trip.roads[trip.town].sum() + trip.toll }
+   fn pay(edit trip: Trip, cents: Int) { trip.toll += cents }
+
+   roads = Frozen.of(List.filled_by(1_000_000, town => List.filled(4, town)))
+   trips = List.filled_by(100, town => Trip { roads, town, toll: 0 })
+   relations = List.filled_by(5, at => Relation("pay", :adds(Ratio(at + 1)), pay(_, at + 1)))
+   report = check(relations, trips, cost)
+   ```
+   It took **128 s**. With `type Trip` in place of `data Trip`, the same report took **0.04 s**.
+
+   A real Dijkstra's search for 100 short trips on such a map took **236 s**, of which 0.16 s was in
+   the search, and 0.06 s in all with `type`. Adding README.md's `is Compared { may read }` to that
+   type made it as slow again. With `roads` as the last field, it was about 70 times faster.
+2. A part is made of two of a smaller part, n levels deep, so it's only n + 1 values in memory:
+   ```
+   type Part = bolt(Int) | pair(Int, Frozen<Part>, Frozen<Part>)
+   data Order { part: Frozen<Part>, count: Int }
+   ```
+   The one input has a count of 1, the one relation doubles the count (scales by 2), and the function
+   returns the count times the weight that's stored in the top part. That's four calls. For n = 26
+   and 30 it took 3 s and 51 s, and for 32 it took **194 s**. `==` on two such orders takes 0.003 ms.
+
+### For the owner to decide
+1. **Should a tolerance of 0.005 cover money that's a float?** The comment on `Tolerance` says "For
+   money that's rounded to the nearest cent, `absolute` is 0.005". With that, reverse (keeps) and
+   `(items.sum() * 100.0).round() / 100.0`, the input [6.346, 8.991, 9.568] fails, with the outputs
+   24.91 and 24.9. As printed, each is just 0.005 from the right answer of 24.905, but the floats are
+   a hair farther apart, and the report doesn't show that. Of 10,000 such lists, 99 had outputs a cent
+   apart: 42 failed and 57 passed. It follows from reading outputs exactly, but sits badly with rule 1.
+2. **Should the limit on shrinking also bound the draws?** A cut on which a random step doesn't apply
+   uses one call, but gets 21 tries of 20 draws, as the tickets ask. I gave a shuffle (keeps) that
+   leaves a list alone unless it sums to zero, a list that does, and its first item as the output.
+   One failure took 5 s for 2,000 numbers, 38 s for 5,000 and 143 s for 20,000, and nothing was cut.
+3. **Should there be a limit on the failures that are kept?** A drift fails along many sequences of
+   steps, and each keeps two whole inputs. I gave three steps that append an item and a shuffle (all
+   keeps), the list's size as the output, an absolute tolerance of 3 and 1,000 random chains. That
+   one fault gave about 8,100 failures, and took 0.6 GB for a list of 2,000 numbers and 5 GB for 20,000.
+4. **What should a user do about a NaN in a library's type?** On a `SortedMap<Int, F64>` with one NaN,
+   a step that changes another entry is skipped. The report says to give the record the line
+   `is Compared { may read }`, which only the library's author can write.
+5. **Should a report that ends `main` be readable?** There `require_pass()` prints it as one line, with
+   `\x0a` for each newline. README.md only warns that it's cut short.
