@@ -112,6 +112,13 @@ Since both outputs get it, `absolute: 0.5` lets them differ by 1. For one percen
 `relative: 0.01`. A `relative` of 1 or more would let any finite outputs pass, so it's refused, as a
 negative tolerance is.
 
+**For money in floats,** rounded to the cent, write `absolute: 0.0051`. Half a cent is too little,
+since a float is seldom just the decimal that it prints as, and a sum of floats is a little off too.
+Totals that are one cent apart then pass, and those that are two cents apart fail. That's good for
+a sum of F64s while the number of amounts, times their total without signs, is at most 100 billion:
+say 1,000 amounts that total 100 million, or 100,000 that total a million. For more than that, or
+for F32s, count in whole cents or use a Decimal.
+
 Every part of a chain is judged, so the time grows with the square of `random_steps`, and with its
 cube if the steps scale. One chain of 1,000 scaling steps takes about a second, so prefer many short
 chains.

@@ -104,7 +104,8 @@ pub type Margin = F64 where it.is_finite() and it >= 0.0
 pub type RelativeMargin = Margin where it < 1.0
 
 // How far each output may be from the right answer: `absolute`, plus `relative` times the output's
-// own size. For money that's rounded to the nearest cent, `absolute` is 0.005.
+// own size. For a total of F64s that's rounded to the nearest cent, `absolute` is 0.0051, while the
+// number of amounts times their total without signs is at most 100 billion.
 pub data Tolerance { absolute: Margin = 0.0, relative: RelativeMargin = 0.0 }
 
 // A Tolerance as exact fractions, which are worked out once for a whole run.

@@ -2,7 +2,7 @@
 import metamorphic { ChainCounts, Options, Ratio, Relation, Tolerance, check }
 import random { Rng }
 
-const advised = Options { max_steps: 1, tolerance: Tolerance { absolute: 0.005 } }
+const advised = Options { max_steps: 1, tolerance: Tolerance { absolute: 0.0051 } }
 
 fn rounded_total(amounts: List<F64>) -> F64 { (amounts.sum() * 100.0).round() / 100.0 }
 fn reverse_all(edit amounts: List<F64>) { amounts.reverse() }
