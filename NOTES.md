@@ -7,15 +7,16 @@
 1. A function that obeys my relations is never blamed, however they're chained.
 2. If a chain that was run breaks what it promised, I'm told.
 3. A chain that mixes a raising step with a lowering step makes no claim about its two ends.
-4. A transformation that leaves the input unchanged never counts as a pass, however often it's drawn, and I'm told of each one that never applied.
+4. A transformation that leaves the input unchanged never counts as a pass, however often it's drawn and even beside a hidden NaN, and I'm told of each one that never applied.
 5. The part of a chain that I'm shown has no shorter failing part inside it.
 6. Each failure shows the two inputs that the function was really given, the outputs that it gave, and the steps between them.
-7. A run doesn't pass if it couldn't tell whether a transformation changed its input.
+7. A run doesn't pass if a hidden NaN kept it from telling whether a transformation changed its input. A record with private fields is compared by its `==`, so a new order of a Map or a Set in one counts as no change, and the run can still pass.
 8. Either way of ending a test succeeds just when the run passed.
 9. A shrunk example is a real failure: my own transformations lead from its first input to its second, each changing the input, my function really gave those outputs, and they break the promise, with no shorter failing part inside.
 10. Shrinking never changes what the run found or counted.
 11. Shrinking always ends, within its limit of calls, and never with more pieces in all than it began with.
 12. With no tolerance, a step that adds the wrong amount always fails.
+13. If any part of an input that can be compared has changed, the input has changed, wherever that part stands.
 
 ## Other rules
 - A tie passes, for raising and for lowering.
@@ -28,6 +29,8 @@
 - An infinite output plus any amount is that same infinity.
 - A step that adds reads "(adds 10)" or "(adds -1/2)". A promise's text ends with ", plus 3" or ", minus 1/2", or with neither if its amount is zero.
 - Going from 0.0 to -0.0 isn't a change, and nor is going from one NaN to another.
+- A new size, a new case or a new order of keys is a change, even if every item holds a hidden NaN.
+- A chain that ends with no change that can be seen, beside a hidden NaN, came back to the start.
 - A draw that can't be compared, for a hidden NaN, ends the drawing, and counts once as skipped. A transformation that isn't random is tried once.
 - A chain ends at a step that changes nothing, and the function isn't called for that step. A random chain tries the other relations first.
 - A chain whose steps undo each other can fail, but isn't counted as passed.

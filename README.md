@@ -85,9 +85,10 @@ Scaling by zero promises zero, even from an infinite output. So it doesn't suit 
 find no route: "make every road free" would blame it for rightly finding none again.
 
 Inputs are compared part by part, so reordering a Map or a Set is a change, and a NaN doesn't hide
-one. But a record with private fields is compared by its `==`, which ignores that order and can't
-tell apart two values that hold a NaN. A step between two such values is skipped, and the report says
-so. To have the fields compared, write `pub YourType is Compared { may read }` in the record's module.
+one. But a record with any private field is one part, and is compared by its `==`, which ignores that order and can't
+tell apart two values that hold a NaN. A step between two such values is run if any other part of
+the input has changed, wherever that part stands. Otherwise it's skipped, and the report says so. To
+have the fields compared, write `pub YourType is Compared { may read }` in the record's module.
 Generic code of yours that calls `check` asks for `Input: Owned + Copy + Compared`.
 
 ## Running them
