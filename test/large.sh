@@ -1,0 +1,5 @@
+#!/bin/sh
+# The times in large/main.stet are for an optimized build.
+set -e
+stet build test/large/main.stet -o tmp/large
+tmp/large
