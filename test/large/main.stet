@@ -13,8 +13,8 @@ fn trips_on_a_shared_map() -> Text {
   check(relations, trips, cost).text_with(_ => "", _ => "")
 }
 
-type WrongReport { name: Text, report: Text }
-type TooSlow { name: Text, took: Duration }
+data WrongReport { name: Text, report: Text }
+data TooSlow { name: Text, took: Duration }
 
 fn run_case(name: Str, expected: Str, run: fn() -> Text) {
   start = Clock.monotonic()
