@@ -16,7 +16,7 @@
 10. Shrinking never changes what the run found or counted.
 11. Shrinking always ends, within its limit of calls, and never with more pieces in all than it began with.
 12. With no tolerance, a step that adds the wrong amount always fails.
-13. If any part of an input that can be compared has changed, the input has changed, wherever that part stands.
+13. If any part of an input that can be compared has changed, the input has changed, wherever that part stands, even inside a shared value.
 
 ## Other rules
 - A tie passes, for raising and for lowering.

@@ -91,6 +91,13 @@ the input has changed, wherever that part stands. Otherwise it's skipped, and th
 have the fields compared, write `pub YourType is Compared { may read }` in the record's module.
 Generic code of yours that calls `check` asks for `Input: Owned + Copy + Compared`.
 
+To share a large value, such as a map of roads, put it in a `Frozen`. If no step touches it, it adds
+no time, wherever it stands in the input, and a change inside it is still noticed. **The limit** is a
+Frozen that holds a Map, a Set, a Deque, a float, a stored function, or a type with its own test for
+`==` or its own way to be `Compared`. All of such a value is read whenever nothing outside a Frozen
+has changed: for each draw that changes nothing or only a Frozen, and each chain that comes back to
+its start. In a record with private fields that aren't lent, it may be read at every step.
+
 ## Running them
 `check(relations, inputs, function, options)` takes a function that returns an integer, a float, a
 Decimal or a type of yours that `is Measured`. For any other output, such as an optional, use

@@ -1,6 +1,6 @@
 // A named transformation of the input, with what it should do to the output.
 import random { Rng }
-import ./compared { Compared, differ }
+import ./compared { Compared, compare }
 import ./promise { Effect }
 
 pub type Relation<Input: Owned> {
@@ -55,8 +55,11 @@ internal fn Relation.apply<Input: Owned + Copy + Compared>(
       :random(transform) => transform(edit next, edit rng)
     }
 
-    if differ(input, next) { return :changed(next, choices) }
-    if not input.is_same_as(next) { return :unclear }
+    match compare(input, next) {
+      :different => return :changed(next, choices)
+      :unclear => return :unclear
+      :same => {}
+    }
   }
 
   :unchanged

@@ -1,7 +1,7 @@
 // Runs the function under test along chains, and keeps the results.
 import random { Rng }
 import ./amount { Amount, Slack }
-import ./compared { Compared, differ }
+import ./compared { Compared, compare }
 import ./cutter { Cutter }
 import ./model { is_broken, is_mixed, makes_claim }
 import ./relation { Relation }
@@ -23,7 +23,8 @@ internal type Chain<Input: Owned, Output: Owned> {
 
 // Whether comparing the chain's two ends says anything about the function.
 spec fn Chain.shows_something<Input: Owned + Compared, Output: Owned>(self) -> Bool {
-  makes_claim(@trail.effects) and differ(@samples[0].input, @samples[@path.size].input)
+  makes_claim(@trail.effects)
+    and compare(@samples[0].input, @samples[@path.size].input) == :different
 }
 
 spec fn Chain.is_last_step_broken(self) -> Bool {
@@ -225,7 +226,7 @@ fn Walk.try_step<Input: Owned + Copy + Compared, Output: Owned + Copy, E>(
   }
 
   (output, amount) = call(input)
-  is_circular = not differ(chain.samples[0].input, input)
+  is_circular = compare(chain.samples[0].input, input) != :different
   chain.path.push(index)
   chain.choices.push(choices)
   chain.samples.push(Sample { input, output })

@@ -1,5 +1,5 @@
 #!/bin/sh
 # The times in large/main.stet are for an optimized build.
 set -e
-stet build test/large/main.stet -o tmp/large
+stet build large/main.stet -o tmp/large
 tmp/large

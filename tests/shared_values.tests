@@ -77,14 +77,19 @@ fn tree_of<Leaf: Owned>(take leaf: Leaf) -> Frozen<Tree<Leaf>> {
 
 type Positive = Int where it > 0
 type Usd = Decimal(2)
-data Version { major: Int, minor: Int }
+type Version { major: Int, minor: Int }
+type Label { text: Text }
 
 Version is Ordered
+Version is Compared { may read }
+Label is Equal
+Label is Compared { may read }
 
 test "nor is it read if it holds text, lists, records and the like" {
   expect_never_read(tree_of((Text("town"), 'a', true, 1s, Positive(1), Usd.units(1))))
   expect_never_read(tree_of(([1, 2], [3].list(), some(4), Box.of(5))))
   expect_never_read(tree_of(Version { major: 1, minor: 2 }))
+  expect_never_read(tree_of(Label { text: "town" }))
   expect_never_read(tree_of((Lent { field: 1 }, Hidden { field: 2 })))
 }
 

@@ -13,6 +13,17 @@ fn trips_on_a_shared_map() -> Text {
   check(relations, trips, cost).text_with(_ => "", _ => "")
 }
 
+data Journey { maps: Set<Frozen<List<Text>>>, toll: Int }
+
+fn pay_a_cent(edit journey: Journey) { journey.toll += 1 }
+
+fn journeys_with_a_shared_key() -> Text {
+  maps = Set.of([Frozen.of(List.filled_by(1_000_000, town => "{town}"))])
+  journeys = List.filled_by(5000, toll => Journey { maps, toll })
+  check([Relation("pay", :raises, pay_a_cent)], journeys, journey => journey.toll)
+    .text_with(_ => "", _ => "")
+}
+
 data WrongReport { name: Text, report: Text }
 data TooSlow { name: Text, took: Duration }
 
@@ -27,4 +38,5 @@ fn run_case(name: Str, expected: Str, run: fn() -> Text) {
 
 fn main() {
   run_case("a shared map", "PASSED: 15,500 chains passed.", trips_on_a_shared_map)
+  run_case("a shared key", "PASSED: 15,000 chains passed.", journeys_with_a_shared_key)
 }
