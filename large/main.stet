@@ -1,5 +1,5 @@
 // Runs the package on large inputs. Each case has to give the right report within 10 s.
-import metamorphic { Ratio, Relation, check }
+import metamorphic { Cutter, Options, Ratio, Relation, check }
 
 data Trip { roads: Frozen<List<List<Int>>>, town: Int, toll: Int }
 
@@ -24,6 +24,47 @@ fn journeys_with_a_shared_key() -> Text {
     .text_with(_ => "", _ => "")
 }
 
+fn one_to(last: Size) -> List<Int> { List.filled_by(last, at => at + 1) }
+fn reverse_all(edit items: List<Int>) { items.reverse() }
+fn count_items(items: List<Int>) -> Int { items.size }
+
+fn remove_last(edit items: List<Int>, start: Int, end: Int) {
+  if end == items.size and end - start == 1 { items.remove_range(start, end) }
+}
+
+fn history_of_moves() -> Text {
+  check(
+    [Relation("reverse", :keeps, reverse_all)],
+    [one_to(20_000)],
+    items => items.first() else 0,
+    Options { max_steps: 1 },
+    [Cutter("items", count_items, remove_last)],
+  ).text_with(_ => "", _ => "")
+}
+
+type Teams = [List<Int>; 2]
+
+fn reverse_first(edit teams: Teams) { teams[0].reverse() }
+fn count_team(teams: Teams, team: Int) -> Int { teams[team].size }
+
+fn remove_evenly(edit teams: Teams, start: Int, end: Int, team: Int) {
+  if teams[team].size - (end - start) < teams[1 - team].size - 1 { return }
+  teams[team].remove_range(start, end)
+}
+
+fn even_teams() -> Text {
+  check(
+    [Relation("reverse", :keeps, reverse_first)],
+    [[one_to(10_000), one_to(10_000)]],
+    teams => teams[0].first() else 0,
+    Options { max_steps: 1, max_shrink_calls: 100_000 },
+    [
+      Cutter("a", count_team(_, 0), remove_evenly(_, _, _, 0)),
+      Cutter("b", count_team(_, 1), remove_evenly(_, _, _, 1)),
+    ],
+  ).text_with(_ => "", _ => "")
+}
+
 data WrongReport { name: Text, report: Text }
 data TooSlow { name: Text, took: Duration }
 
@@ -39,4 +80,6 @@ fn run_case(name: Str, expected: Str, run: fn() -> Text) {
 fn main() {
   run_case("a shared map", "PASSED: 15,500 chains passed.", trips_on_a_shared_map)
   run_case("a shared key", "PASSED: 15,000 chains passed.", journeys_with_a_shared_key)
+  run_case("a history", "shrunk: items 20,000 to 15,000, stopped at the limit\n", history_of_moves)
+  run_case("even teams", "shrunk: a 10,000 to 2, b 10,000 to 1\n", even_teams)
 }
