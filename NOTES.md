@@ -45,6 +45,8 @@
 - With no way to cut, a failure holds no shrunk example, and its text has no "shrunk:" line.
 - A way's runs start at half of its pieces and are halved, down to one, each time that none of that length can be kept. It's only asked to remove all of its pieces when one is left.
 - Of several ways, the one with the fewest runs to try at its next length goes next, and the first given wins a tie.
+- At the first declined cut after a kept one, the runs beside each way's last kept cut go next, until none of them can be kept. They start at twice that cut's length, and are never shorter than the runs that their way has got down to.
+- A cut that had its tries isn't tried again on the same example.
 - The function is called once for a cut input, before any step is taken from it, and all of that cut's tries share the output. If that call fails, or is undefined where that isn't allowed, the cut gets no tries.
 - A try ends at the first step that rules it out. A step that can't be compared, for a hidden NaN, rules it out.
 - A random step's "same choices" are those of the draw that changed the input, and not of the unchanged draws before it.

@@ -225,8 +225,15 @@ cut, it's none. The rest of the report is what it would be without shrinking.
 **Its limits:**
 - The result needn't be the smallest possible.
 - A failure that needs one particular random choice among thousands may shrink little.
-- A declined cut uses no call, but does copy the input. If nearly all are declined, the time grows
-  with the square of the size: 0.3 s for 20,000 numbers, and 50 s for 200,000.
+- `max_shrink_calls` doesn't bound the time, since a declined cut and a draw that changes nothing
+  use no call, and each copies the input. These times are for one failure, in a built program:
+
+| If | The time grows with | For a list of numbers |
+|-|-|-|
+| Every cut is declined | the square of the size | 0.3 s for 20,000, and 60 s for 200,000 |
+| Few cuts are accepted at a time, each beside the last in its way. Say only the last item may go, or two teams must stay within one of each other | the square of the size | under 1 s for 20,000 |
+| **The worst case:** few are accepted at a time, each at a new place. Say only the largest item of a shuffled list may go. Each cut that's kept can then cost about three declined ones for every piece | the cube of the size, and once the limit is reached, the square times the limit | 2 s for 4,000, 23 s for 8,000, and 210 s for 20,000 |
+| A random step seldom applies, so that one call pays for up to 420 draws: 21 tries of 20 | the square of the size, and once the limit is reached, the size times the limit | about 40 s for 5,000, and 140 s for 20,000 |
 
 ## What's proved
 The proofs are about the parts of a run. That those parts are given your inputs, your tolerance and
@@ -300,6 +307,7 @@ by examples, and the first two also by a slow model (tests/shrinking_model.tests
 - Shrinking stays within its limit of calls, and otherwise goes on until no single piece can go.
 - Which tries are kept when your function fails or gives an undefined output.
 - A declined cut gets no call, long runs come first, and random steps get their choices as above.
+- The times in the table's second row. Those in the others were only measured.
 
 A `Ratio`'s bottom, a `Tolerance`, the lengths and the limit in `Options`, and a `Cutter`'s counts are
 checked at run time, and one that's out of range panics. Other panics aren't ruled out, and one in

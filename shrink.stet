@@ -50,6 +50,14 @@ spec fn Target.is_broken_by<Input: Owned, Output: Owned>(
     and is_broken(@steps.map(step => step.effect), @slack.around(from), @slack.around(to))
 }
 
+// A run of one way's pieces. One that would reach past the last piece is moved back to end there.
+data Cut { way: Int, start: Size, length: Length }
+
+type Length = Int where it >= 1
+
+// A cut is rejected if the function was called for it, and no try could be kept.
+type Outcome = kept | declined | rejected
+
 type Shrinker<Input: Owned + Copy + Compared, Output: Owned + Copy> {
   target: Target<Input>,
   cutters: List<Cutter<Input>>,
@@ -58,6 +66,10 @@ type Shrinker<Input: Owned + Copy + Compared, Output: Owned + Copy> {
   counts: List<Size>,
   // The ways in which every single piece of the latest example has been tried or declined.
   finished: Set<Int> = Set(),
+  // The cuts of the latest example that were rejected.
+  rejected: Set<Cut> = Set(),
+  // The cuts beside the last one that was kept in each way, with the longest first.
+  nearby: List<Cut> = [],
   calls_left: Int,
   rng: Rng,
 }
@@ -141,7 +153,7 @@ fn Shrinker.run_round(edit self, call: fn(Input) -> (Output, Amount)?) fails Out
   while @next_way(lengths) is some(way) {
     decreases lengths.sum()
 
-    @cut_runs(way, lengths[way], call)
+    @cut_runs(way, lengths, call)
     lengths[way] = if lengths[way] == 1 { 0 } else { half(min(lengths[way], @counts[way])) }
   }
 }
@@ -154,21 +166,32 @@ fn Shrinker.next_way(self, lengths: [Size]) -> Int? {
   waiting.min_by(way => @counts[way].ceil_div(lengths[way]))
 }
 
-// Goes around a way's pieces in runs of this length, until each run has been tried since the last
+// Goes around a way's pieces in runs of its length, until each run has been tried since the last
 // cut that was kept. One pass isn't enough, since a cut of random steps may just have been unlucky.
-fn Shrinker.cut_runs(edit self, way: Int, length: Int, call: fn(Input) -> (Output, Amount)?)
+fn Shrinker.cut_runs(edit self, way: Int, lengths: [Size], call: fn(Input) -> (Output, Amount)?)
     fails OutOfCalls {
-  proved require length >= 1
+  proved require lengths[way] >= 1
 
   claim @follows(old self, call)
 
-  var at = 0, tried = 0
+  length = lengths[way]
+  var at = 0, tried = 0, has_looked_nearby = true
   while tried < @counts[way] and (length == 1 or length < @counts[way]) {
     decreases (@counts.sum(), @counts[way] - tried)
 
     if at >= @counts[way] { at = 0 }
     end = min(at + length, @counts[way])  // The last run may overlap the one before it.
-    if @cut(way, end - length, end, call) {
+    total = @counts.sum()
+    match @cut(Cut { way, start: at, length }, call) {
+      :kept => has_looked_nearby = false
+      :declined if not has_looked_nearby => {
+        @cut_nearby(lengths, call)
+        has_looked_nearby = true
+      }
+      :declined | :rejected => {}
+    }
+
+    if @counts.sum() < total {
       tried = 0
     } else {
       tried += end - at
@@ -179,28 +202,83 @@ fn Shrinker.cut_runs(edit self, way: Int, length: Int, call: fn(Input) -> (Outpu
   if length == 1 { @finished.add(way) }
 }
 
-// Tries the latest example without a way's pieces `start..end`, and returns whether that was kept.
-fn Shrinker.cut(
-  edit self,
-  way: Int,
-  start: Int,
-  end: Int,
-  call: fn(Input) -> (Output, Amount)?,
-) -> Bool fails OutOfCalls {
-  proved require 0 <= start < end <= @counts[way]
-
-  claim if succeeds { result == (@counts.sum() < (old @counts).sum()) }
+// Tries the nearby cuts until none can be kept. A way that declines most cuts tends to accept the
+// next one beside its last, perhaps after a cut in another way, and going around every piece to
+// find it again would copy the input for each of them.
+fn Shrinker.cut_nearby(edit self, lengths: [Size], call: fn(Input) -> (Output, Amount)?)
+    fails OutOfCalls {
   claim @follows(old self, call)
 
-  input = @cutters[way].without(@latest.before.input, start, end)
-  counts = count_pieces(@cutters, input)
-  if counts.sum() >= @counts.sum() { return false }
+  var next = 0
+  while next < @nearby.size {
+    decreases (
+      @counts.sum(),
+      @nearby.size - next,
+      max(@counts[@nearby[next].way] - @nearby[next].start, 0),
+    )
 
-  (first, span) = @sample(input, call) else return false
-  @latest = @find_failure(first, span, call) else return false
+    cut = @nearby[next]
+    count = @counts[cut.way]
+
+    // A shorter run waits until the round has tried the longer ones.
+    if cut.length < lengths[cut.way] or cut.length > half(count) {
+      next += 1
+      continue
+    }
+
+    match @cut(cut, call) {
+      :kept => next = 0
+      :declined => next += 1
+      // This piece matters, but the next may not.
+      :rejected if cut.length == 1 and cut.start + 1 < count => @nearby[next].start += 1
+      :rejected => _ = @nearby.remove(next)
+    }
+  }
+}
+
+// Tries the latest example without a run of pieces.
+fn Shrinker.cut(edit self, wanted: Cut, call: fn(Input) -> (Output, Amount)?) -> Outcome
+    fails OutOfCalls {
+  proved require wanted.length <= @counts[wanted.way]
+
+  claim if succeeds { (result == :kept) == (@counts.sum() < (old @counts).sum()) }
+  claim if succeeds and result != :kept { @nearby == old @nearby }
+  claim @follows(old self, call)
+
+  cut = Cut { ..wanted, start: min(wanted.start, @counts[wanted.way] - wanted.length) }
+  if @rejected.has(cut) { return :rejected }
+
+  input = @cutters[cut.way].without(@latest.before.input, cut.start, cut.start + cut.length)
+  counts = count_pieces(@cutters, input)
+  if counts.sum() >= @counts.sum() { return :declined }
+
+  @rejected.add(cut)  // Keeping the cut clears this again.
+  (first, span) = @sample(input, call) else return :rejected
+  @latest = @find_failure(first, span, call) else return :rejected
   @counts = counts
   @finished.clear()
-  true
+  @rejected.clear()
+  @nearby.retain(other => other.way != cut.way)
+  @nearby.append(cut.neighbors(@counts[cut.way]))
+  @nearby.sort_by(other => -other.length)
+  :kept
+}
+
+// Returns the runs on both sides of the gap that this cut left among `count` pieces, where the
+// first piece follows the last. They start at twice its length, so that a way can speed up again.
+fn Cut.neighbors(self, count: Size) -> List<Cut> {
+  claim terminates
+
+  var cuts = List<Cut>(), length = 2 * @length
+  loop {
+    decreases length
+
+    after = if @start < count { @start } else { 0 }
+    before = if @start > 0 { max(@start - length, 0) } else { count }
+    cuts.append([Cut { way: @way, start: after, length }, Cut { way: @way, start: before, length }])
+    if length == 1 { return cuts }
+    length = length.ceil_div(2)
+  }
 }
 
 const max_fresh_tries = 20
