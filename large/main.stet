@@ -1,5 +1,6 @@
 // Runs the package on large inputs. Each case has to give the right report within 10 s.
-import metamorphic { Cutter, Options, Ratio, Relation, check }
+import metamorphic { Cutter, Options, Ratio, Relation, Tolerance, check }
+import random { Rng }
 
 data Trip { roads: Frozen<List<List<Int>>>, town: Int, toll: Int }
 
@@ -65,6 +66,18 @@ fn even_teams() -> Text {
   ).text_with(_ => "", _ => "")
 }
 
+fn append(edit items: List<Int>, item: Int) { items.push(item) }
+fn shuffle(edit items: List<Int>, edit rng: Rng) { rng.shuffle(edit items) }
+
+fn drift() -> Text {
+  relations = List.filled_by(3, at => Relation("append {at + 1}", :keeps, append(_, at + 1)))
+    + [Relation.random("shuffle", :keeps, shuffle)]
+  options = Options { tolerance: Tolerance { absolute: 3.0 }, random_chains: 1000 }
+  report = check(relations, [one_to(20_000)], items => items.size, options)
+  text = report.text_with(_ => "", _ => "")
+  "{text.lines()[0]} {report.failures.size} kept. {text.lines().last() else ""}"
+}
+
 data WrongReport { name: Text, report: Text }
 data TooSlow { name: Text, took: Duration }
 
@@ -82,4 +95,9 @@ fn main() {
   run_case("a shared key", "PASSED: 15,000 chains passed.", journeys_with_a_shared_key)
   run_case("a history", "shrunk: items 20,000 to 15,000, stopped at the limit\n", history_of_moves)
   run_case("even teams", "shrunk: a 10,000 to 2, b 10,000 to 1\n", even_teams)
+  run_case(
+    "a drift",
+    "FAILED: 8,378 chains passed, 11,706 failed. 100 kept. Not shown: 7,992 more failures.",
+    drift,
+  )
 }
