@@ -52,6 +52,8 @@ pub data Options {
   seed: Int = 0,
   // Shrinking calls the function at most this many times for each failure.
   max_shrink_calls: Length = 10_000,
+  // The report keeps at most this many failures, since each holds two whole inputs.
+  max_failures: Length = 100,
 }
 
 // Runs `function` along chains of the relations, starting from each input. If the function fails,
@@ -64,7 +66,9 @@ pub fn check<Input: Owned + Copy + Compared, Output: Owned + Copy + Measured, E>
   options: Options = Options {},
   cutters: [Cutter<Input>] = [],
 ) -> Report<Input, Output> fails E {
-  claim if succeeds { result.is_consistent() }
+  claim if succeeds {
+    result.is_consistent() and result.failures.size <= options.max_failures
+  }
 
   check_by(relations, inputs, function, output => Amount.of(output), options, cutters)
 }
@@ -79,7 +83,9 @@ pub fn check_by<Input: Owned + Copy + Compared, Output: Owned + Copy, E>(
   options: Options = Options {},
   cutters: [Cutter<Input>] = [],
 ) -> Report<Input, Output> fails E {
-  claim if succeeds { result.is_consistent() }
+  claim if succeeds {
+    result.is_consistent() and result.failures.size <= options.max_failures
+  }
 
   var run = Walk<Input, Output>.new(copy relations, Slack(options.tolerance))
   for index, input in inputs {

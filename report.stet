@@ -61,8 +61,10 @@ pub data ChainCounts {
 }
 
 pub data Report<Input: Owned, Output: Owned> {
-  // There's one for each sequence of steps that failed, with the shortest first.
+  // There's one for each sequence of steps that failed, with the shortest first, up to the limit.
   failures: List<Failure<Input, Output>>,
+  // How many more there would have been with no limit.
+  failures_not_shown: Int = 0,
   // These are in the order of the relations.
   tallies: List<Tally>,
   chains: ChainCounts,

@@ -4,11 +4,12 @@ import sim
 import tasks { StopReport }
 
 test "a length, a limit or a fraction's bottom has to be positive" {
-  sim.allow_panics(4)
+  sim.allow_panics(5)
   number = each(0, -1)
   expect tasks.isolated(() => Options { max_steps: number }) fails StopReport { .. }
   expect tasks.isolated(() => Options { random_steps: number }) fails StopReport { .. }
   expect tasks.isolated(() => Options { max_shrink_calls: number }) fails StopReport { .. }
+  expect tasks.isolated(() => Options { max_failures: number }) fails StopReport { .. }
   expect tasks.isolated(() => Ratio(1, number)) fails StopReport { .. }
 }
 

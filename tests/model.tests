@@ -189,9 +189,10 @@ fn World.visit(self, input_index: Int, path: [Int], max_steps: Int, edit expecte
   }
 }
 
-fn World.expect_failures(self, report: Report<Place, Int>, sightings: [Sighting]) {
+fn World.expect_failures(self, report: Report<Place, Int>, sightings: [Sighting], limit: Int) {
   groups = sightings.group_by(sighting => sighting.part).values().sorted_by(all => all[0].part.size)
-  expect report.failures.size == groups.size
+  expect report.failures.size == min(groups.size, limit)
+  expect report.failures_not_shown == groups.size - report.failures.size
 
   for at, failure in report.failures {
     example = groups[at].sorted_by(sighting => sighting.lead_up.size)[0]  // The sort is stable.
@@ -240,18 +241,21 @@ fn Expected.never_applied(self) -> List<Text> {
   @tallies.filter(tally => tally.passed + tally.failed == 0).map(tally => tally.name)
 }
 
-test "a run agrees with the model" (world: World, seed: Int) {
+type FailureLimit = Int where 1 <= it <= 12
+
+test "a run agrees with the model" (world: World, limit: FailureLimit?, seed: Int) {
+  max_failures: Int = limit else Int.max_value()
   var expected = Expected {}
   for input_index in 0..world.starts.size {
     expected.calls.push([])
     world.visit(input_index, [], 4, edit expected)
   }
 
-  (report, calls) = world.run(Options { max_steps: 4, seed })
+  (report, calls) = world.run(Options { max_steps: 4, seed, max_failures })
   expect calls == expected.calls
   expect report.chains == expected.chains and report.tallies == expected.tallies
   expect report.never_applied() == expected.never_applied()
-  world.expect_failures(report, expected.sightings)
+  world.expect_failures(report, expected.sightings, max_failures)
 }
 
 type ChainCount = Int where 1 <= it <= 3
@@ -263,9 +267,12 @@ test "a run with random chains agrees with the model" (
   world: World,
   random_chains: ChainCount,
   random_steps: ChainLength,
+  limit: FailureLimit?,
   seed: Int,
 ) {
-  (report, calls) = world.run(Options { max_steps: 1, random_chains, random_steps, seed })
+  max_failures: Int = limit else Int.max_value()
+  (report, calls) =
+    world.run(Options { max_steps: 1, random_chains, random_steps, seed, max_failures })
   var expected = Expected {}, may_be_unchanged = [0; 3]
   for input_index, start in world.starts {
     expected.calls.push([])
@@ -295,5 +302,5 @@ test "a run with random chains agrees with the model" (
   }
 
   expect report.never_applied() == expected.never_applied()
-  world.expect_failures(report, expected.sightings)
+  world.expect_failures(report, expected.sightings, max_failures)
 }

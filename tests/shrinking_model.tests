@@ -167,7 +167,7 @@ type SmallLimit = Int where 1 <= it <= 30
 
 test "shrinking agrees with the model" (world: World, small_limit: SmallLimit, seed: Int) {
   limit = each(small_limit, 10_000)
-  options = Options { max_shrink_calls: limit, seed }
+  options = Options { max_shrink_calls: limit, seed, max_failures: Int.max_value() }
   (uncut, uncut_calls) = world.run(options, way_count: 0)
   (report, calls) = world.run(options, way_count: 2)
   failures = report.failures.map(failure => Failure { ..failure, shrunk: none })
@@ -177,4 +177,18 @@ test "shrinking agrees with the model" (world: World, small_limit: SmallLimit, s
   expect stopped * limit <= calls - uncut_calls <= failures.size * limit
   expect stopped == 0 or limit == small_limit
   for failure in report.failures { world.expect_shrunk(failure) }
+}
+
+test "the failures that are kept are the first of all, shrunk as they'd be, and no other is shrunk" (
+  world: World,
+  max_failures: SmallLimit,
+  seed: Int,
+) {
+  options = Options { max_shrink_calls: 5, seed, max_failures }
+  (all, _) = world.run(Options { ..options, max_failures: Int.max_value() }, way_count: 2)
+  (report, calls) = world.run(options, way_count: 2)
+  failures = copy all.failures.first_items(max_failures)
+  expect report == Report { ..all, failures, failures_not_shown: all.failures.size - failures.size }
+  expect report.verdict() == all.verdict()
+  expect calls - world.run(options, way_count: 0).1 <= 5 * failures.size
 }
