@@ -1,8 +1,5 @@
 # Notes
 
-## Open questions
-- Should an amount be scaled by the steps after it? The ticket says that amounts "add up, on top of what the other steps promise", and has no case that adds and then scales. To the letter, adding 5 and then doubling would promise twice what it was, plus 5, and blame a right function, against rule 1. So it promises plus 10.
-
 ## Rules that must always hold
 1. A function that obeys my relations is never blamed, however they're chained.
 2. If a chain that was run breaks what it promised, I'm told.
@@ -17,6 +14,7 @@
 11. Shrinking always ends, within its limit of calls, and never with more pieces in all than it began with.
 12. With no tolerance, a step that adds the wrong amount always fails.
 13. If any part of an input that can be compared has changed, the input has changed, wherever that part stands, even inside a shared value.
+14. The limit on failures never changes the verdict or a count, and the failures that are kept are the first of those that I'd get with no limit.
 
 ## Other rules
 - A tie passes, for raising and for lowering.

@@ -113,6 +113,7 @@ measure it as `:undefined`.
 | `tolerance` | none | How far **each** output may be from the right answer: `absolute`, plus `relative` times its size |
 | `seed` | 0 | The same seed repeats the same run, and the same shrinking |
 | `max_shrink_calls` | 10,000 | The most calls of your function for shrinking each failure. It's at least 1 |
+| `max_failures` | 100 | The most failures that the report keeps, and that are shrunk. It's at least 1 |
 
 Outputs are compared exactly, so a function that rounds or uses floats needs a tolerance. It doesn't
 add up along a chain, so a drift that's too small for one step to show is caught over several.
@@ -138,6 +139,9 @@ chains.
 - `failures` has one example for each sequence of steps that failed, shortest first. Each holds both
   inputs, both outputs, the steps between them, and the steps that led there from your input. If you
   gave a way to cut, it also holds its `shrunk` example.
+- Only the first `max_failures` of those are kept. `failures_not_shown` counts the rest, and the text
+  says "Not shown: 7,992 more failures." after the last one. The verdict, the tallies and the counts
+  of chains still cover the whole run.
 - `never_applied()` lists names, and `tallies` and `chains` have the counts.
 - `"{report}"` is the text above. `text_with(show_input, show_output)` is for values that don't
   print, such as an optional, or that are too long to read.
@@ -204,7 +208,7 @@ test "two of 2,000 items are enough to show the bug" {
 }
 ```
 
-Once all chains have run, each failure is shrunk by itself, with long runs first. A try cuts its
+Once all chains have run, each failure that's kept is shrunk by itself, with long runs first. A try cuts its
 first input and takes its steps again, without the lead-up.
 - A cut that doesn't lower the total of all the ways' counts is declined, and your function isn't
   called for it. So to keep inputs valid, have `remove` leave the input alone. Do that for any input
@@ -269,7 +273,7 @@ call.
   That no failing part is left out is only tested.
 
 **The report** that `check` or `check_by` returns:
-- It has a failure just when it counts a failed chain.
+- It has a failure just when it counts a failed chain, and never more than `max_failures` of them.
 - Each failure has at least one step, and holds the promise of all its steps together. So none is
   for a chain that mixes raising with lowering.
 - `never_applied()` names every tally that has no pass and no failure, and no other.
@@ -300,6 +304,8 @@ tested, by examples and by comparing whole runs with a slow model (tests/model.t
 - A random transformation is drawn until it changes the input, up to 20 times, each from a new copy.
 - The order of the failures and tallies, each failure's `times`, and the counts of steps that
   changed nothing or were skipped, and of chains that made no claim or came back to the start.
+- The failures that are kept are the first of those that there would be with no limit, and
+  `failures_not_shown` counts the rest.
 - The report's text, that a failed test holds it, and that a failure of your function stops the run.
 
 Nor do they say which cuts are tried, so they'd hold for shrinking that kept nothing. These are tested
@@ -309,6 +315,6 @@ by examples, and the first two also by a slow model (tests/shrinking_model.tests
 - A declined cut gets no call, long runs come first, and random steps get their choices as above.
 - The times in the table's second row. Those in the others were only measured.
 
-A `Ratio`'s bottom, a `Tolerance`, the lengths and the limit in `Options`, and a `Cutter`'s counts are
+A `Ratio`'s bottom, a `Tolerance`, the lengths and the limits in `Options`, and a `Cutter`'s counts are
 checked at run time, and one that's out of range panics. Other panics aren't ruled out, and one in
 your function ends the run.

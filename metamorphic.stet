@@ -87,9 +87,9 @@ pub fn check_by<Input: Owned + Copy + Compared, Output: Owned + Copy, E>(
     result.is_consistent() and result.failures.size <= options.max_failures
   }
 
-  var run = Walk<Input, Output>.new(copy relations, Slack(options.tolerance))
+  var run = Walk<Input, Output>.new(copy relations, Slack(options.tolerance), options.max_failures)
   for index, input in inputs {
-    invariant run.is_consistent()
+    invariant run.is_consistent() and run.max_failures == options.max_failures
 
     rng = random.stream(options.seed, index)
     var chain = run.start(index, input, rng, each => measured(function(each), measure))

@@ -144,6 +144,10 @@ pub fn Report.text_with(
 ) -> Text {
   var paragraphs: List<Text> = ["{@verdict().name.upper_ascii()}: {@chains.summary()}"]
   for failure in @failures { paragraphs.push(failure.text_with(show_input, show_output)) }
+  if @failures_not_shown > 0 {
+    paragraphs.push("Not shown: {@failures_not_shown.with_noun("more failure", "more failures")}.")
+  }
+
   never_applied = @never_applied()
   if not never_applied.is_empty() { paragraphs.push(listed("Never applied:", never_applied)) }
   skipped = @tallies.filter(tally => tally.unclear > 0).map(tally => tally.name)

@@ -46,13 +46,25 @@ type Recorded<Input: Owned, Output: Owned> {
   has_undefined: Bool,
 }
 
+// A report lists failures in this order. `seen_at` is a position in a Walk's `seen`.
+data Rank { steps: Int, seen_at: Int }
+
+Rank is Ordered
+
+fn is_later(a: Rank, b: Rank) -> Bool { a > b }
+
 internal type Walk<Input: Owned + Copy + Compared, Output: Owned + Copy> {
   relations: List<Relation<Input>>,
   slack: Slack,
+  internal readonly max_failures: Int,
   tallies: List<Tally>,
   chains: ChainCounts = ChainCounts {},
   // The key is the path of the failing part.
   failures: Map<List<Int>, Recorded<Input, Output>> = Map(),
+  // The path of every failure, kept or not, in the order that they were first seen.
+  seen: Set<List<Int>> = Set(),
+  // The ranks of those that are kept, with the last on top.
+  ranks: Heap<Rank> = Heap(),
 }
 
 // Whether the chain's steps, calls and judged effects line up.
@@ -76,6 +88,9 @@ spec fn Walk.names_steps(self, steps: [Step], path: [Int]) -> Bool {
 // Whether the results so far would make a consistent report.
 internal spec fn Walk.is_consistent(self) -> Bool {
   @chains.failed >= 0
+    and @max_failures >= 1
+    and @failures.size <= @max_failures
+    and (@seen.size == 0 or @failures.size > 0)
     and (@failures.size > 0) == (@chains.failed > 0)
     and every _, kept in @failures { kept.failure.is_about_its_steps() }
 }
@@ -88,11 +103,14 @@ internal spec fn Walk.is_running(self, chain: Chain<Input, Output>) -> Bool {
 internal fn Walk.new(
   take relations: List<Relation<Input>>,
   take slack: Slack,
+  max_failures: Int,
 ) -> Walk<Input, Output> {
-  claim result.is_consistent()
+  proved require max_failures >= 1
+
+  claim result.is_consistent() and result.max_failures == max_failures
 
   tallies = relations.map(relation => Tally { name: relation.name })
-  Walk { relations, slack, tallies }
+  Walk { relations, slack, max_failures, tallies }
 }
 
 // Returns a chain of no steps. Here and below, `call` runs the function and measures its output.
@@ -232,7 +250,7 @@ fn Walk.try_step<Input: Owned + Copy + Compared, Output: Owned + Copy, E>(
   chain.samples.push(Sample { input, output })
   finding = chain.trail.push(@relations[index].effect, @slack.around(amount))
 
-  if finding is :broken(found) { @record(chain, found) }
+  if finding is :broken(found) { @record_within_limit(chain, found) }
   if finding is :broken(found) and found.start == newest {
     @tallies[index].failed += 1
   } else {
@@ -250,6 +268,34 @@ fn Walk.try_step<Input: Owned + Copy + Compared, Output: Owned + Copy, E>(
   }
 
   true
+}
+
+// Keeps the failures that rank first so far. One that's left out can't come back, since later ones
+// only push it further down, so each that's kept has been counted every time.
+fn Walk.record_within_limit(edit self, chain: Chain<Input, Output>, found: Break) {
+  proved require @follows(chain) and found.start < chain.path.size
+  proved require found.promise.describes(chain.trail.effects[found.start..])
+  proved require @is_consistent()
+
+  claim 0 < @failures.size <= @max_failures
+  claim every _, kept in @failures { kept.failure.is_about_its_steps() }
+
+  // The limit has no say in what's counted.
+  claim identical(self, Walk { ..old self, failures: @failures, seen: @seen, ranks: @ranks })
+
+  part = chain.path[found.start..]
+  if not @seen.has(part) {
+    @seen.add(part)
+    @ranks.push(@rank_of(part), is_later)
+  } else if not @failures.has(part) {
+    return
+  }
+
+  @record(chain, found)
+  if @failures.size > @max_failures {
+    last = @ranks.pop(is_later) else panic("a failure that's kept has a rank")
+    _ = @failures.swap_remove(@seen.key_at(last.seen_at)) else panic("a rank is of a kept failure")
+  }
 }
 
 // One bug breaks many chains, so only one example is kept for each sequence of steps.
@@ -300,6 +346,10 @@ fn Walk.record(edit self, chain: Chain<Input, Output>, found: Break) {
   @failures[part] = Recorded { failure, choices: chain.choices[found.start..], has_undefined }
 }
 
+fn Walk.rank_of(self, path: [Int]) -> Rank {
+  Rank { steps: path.size, seen_at: @seen.position(path) else panic("a failure has been seen") }
+}
+
 fn Walk.steps_of(self, path: [Int]) -> List<Step> {
   path.map(index => Step { name: @relations[index].name, effect: @relations[index].effect })
 }
@@ -338,9 +388,13 @@ internal fn Walk.shrink_failures(
 internal fn Walk.finish(take self) -> Report<Input, Output> {
   proved require @is_consistent()
 
-  claim result.is_consistent()
+  claim result.is_consistent() and result.failures.size <= old @max_failures
 
-  var failures = @failures.map((_, kept) => kept.failure)
-  failures.sort_by(failure => failure.steps.size)
-  Report { failures, tallies: @tallies, chains: @chains }
+  paths = @failures.keys().sorted_by(path => @rank_of(path))
+  Report {
+    failures: paths.map(path => @failures[path].failure),
+    failures_not_shown: @seen.size - @failures.size,
+    tallies: @tallies,
+    chains: @chains,
+  }
 }

@@ -98,8 +98,8 @@ test "the summary gives each count under its own name" {
 test "a long report leaves nothing out" {
   failing = List.filled_by(120, at => Relation("fails {at}", :keeps, add(_, at + 1)))
   idle = List.filled_by(120, at => Relation("idle {at}", :keeps, add(_, 0)))
-  lines = "{check(failing + idle, [0], number => number, Options { max_steps: 1 })}".lines()
-    .map(line => Text(line))
+  options = Options { max_steps: 1, max_failures: 120 }
+  lines = "{check(failing + idle, [0], number => number, options)}".lines().map(line => Text(line))
   expect lines.filter(line => line.contains("step: "))
     == failing.map(each => "    step: {each.name} (keeps)")
   expect lines.last_items(121) == ["Never applied:"] + idle.map(each => "  {each.name}")
