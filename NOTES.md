@@ -1,5 +1,8 @@
 # Notes
 
+## Open questions
+- May a shared value stay slow if it holds a Deque, a stored function, or a type with its own `equals` or `is_same_as` or a skipped field? The ticket only excuses a Map, a Set or a float. But only `==` can see that two Frozens share their value, and it can't do that, or can't be trusted, for these either. So they have the same limit, which README.md gives: the value is only read when nothing outside a Frozen has changed.
+
 ## Rules that must always hold
 1. A function that obeys my relations is never blamed, however they're chained.
 2. If a chain that was run breaks what it promised, I'm told.

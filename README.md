@@ -85,10 +85,11 @@ Scaling by zero promises zero, even from an infinite output. So it doesn't suit 
 find no route: "make every road free" would blame it for rightly finding none again.
 
 Inputs are compared part by part, so reordering a Map or a Set is a change, and a NaN doesn't hide
-one. But a record with any private field is one part, and is compared by its `==`, which ignores that order and can't
-tell apart two values that hold a NaN. A step between two such values is run if any other part of
-the input has changed, wherever that part stands. Otherwise it's skipped, and the report says so. To
-have the fields compared, write `pub YourType is Compared { may read }` in the record's module.
+one. But a record with any private field is one part, and is compared by its `==`, which ignores
+that order and can't tell apart two values that hold a NaN. A step between two such values is run if
+any other part of the input has changed, wherever that part stands. Otherwise it's skipped, and the
+report says so. To have the fields compared, write `pub YourType is Compared { may read }` in the
+record's module.
 Generic code of yours that calls `check` asks for `Input: Owned + Copy + Compared`.
 
 To share a large value, such as a map of roads, put it in a `Frozen`. If no step touches it, it adds
@@ -263,8 +264,9 @@ call.
 - A transformation that leaves its input just as it was adds no step and counts as no pass, however
   often it's drawn.
 - A transformation applies just when it changes its input. This is proved for one that isn't random,
-  on an Int, a list of floats, or a Map, Set or Deque of Ints. Noticing a change is only tested for
-  other inputs, and for random transformations.
+  on an Int, a list of floats, or a Map, Set or Deque of Ints. For one sample record, it's also
+  proved that a change to an Int applies beside hidden NaNs, even inside a Frozen. Noticing a change
+  is only tested for other inputs, and for random transformations.
 - A chain is counted as failed just when a part of it fails. It's counted as passed just when no
   part fails, it makes a claim, and a change is noticed between its first input and its last.
 - A relation is only credited or blamed for a step that it took, by whether that step alone held.
@@ -308,12 +310,14 @@ tested, by examples and by comparing whole runs with a slow model (tests/model.t
   `failures_not_shown` counts the rest.
 - The report's text, that a failed test holds it, and that a failure of your function stops the run.
 
+That a shared value isn't read, apart from the limit above, is tested by examples alone.
+
 Nor do they say which cuts are tried, so they'd hold for shrinking that kept nothing. These are tested
 by examples, and the first two also by a slow model (tests/shrinking_model.tests):
 - Shrinking stays within its limit of calls, and otherwise goes on until no single piece can go.
 - Which tries are kept when your function fails or gives an undefined output.
 - A declined cut gets no call, long runs come first, and random steps get their choices as above.
-- The times in the table's second row. Those in the others were only measured.
+- Shrinking is quick when each accepted cut is beside the last. The other times were only measured.
 
 A `Ratio`'s bottom, a `Tolerance`, the lengths and the limits in `Options`, and a `Cutter`'s counts are
 checked at run time, and one that's out of range panics. Other panics aren't ruled out, and one in

@@ -256,3 +256,17 @@ pub fn applies_to_deque(input: Deque<Int>, target: Deque<Int>, edit rng: Rng) ->
   relation = Relation<Deque<Int>>("set", :keeps, set_to(_, target))
   relation.apply(input, edit rng) is :changed(_, _)
 }
+
+// A reading that can't be compared if it's a NaN, since its field is private.
+pub type Probe { reading: F64 }
+
+pub data Sensor { probe: Probe, count: Int, spare: Probe?, shared: Frozen<(Probe, Int)> }
+
+// A change beside hidden NaNs applies, even inside a Frozen, and leaving the input alone doesn't.
+pub fn applies_beside_hidden_nans(input: Sensor, target: Sensor, edit rng: Rng) -> Bool {
+  claim if input.count != target.count or input.shared.1 != target.shared.1 { result }
+  claim if identical(input, target) { not result }
+
+  relation = Relation<Sensor>("set", :keeps, set_to(_, target))
+  relation.apply(input, edit rng) is :changed(_, _)
+}
