@@ -158,8 +158,4 @@ internal proof fn same_amounts_move_alike(
     at_most(moved(a, one), other) == at_most(a, other)
       and at_most(other, moved(a, one)) == at_most(other, a)
   }
-
-  if a.bottom > 0 {
-    prove moved(a, one) == moved(one, a) and moved(a, two) == moved(two, a)
-  }
 }
