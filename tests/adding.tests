@@ -1,16 +1,10 @@
 // Steps that add a known amount to the output.
 import metamorphic { Amount, ChainCounts, Options, Ratio, Relation, Report, Tolerance, check }
 import random { Rng }
-import ./lists { items, only_shrunk, reversal, sample }
-
-const one_step = Options { max_steps: 1 }
+import ./helpers { items, multiply, one_step, only_shrunk, reversal, sample }
 
 fn add_to_each(edit numbers: List<Int>, more: Int) {
   for edit number in numbers { number += more }
-}
-
-fn multiply(edit numbers: List<Int>, factor: Int) {
-  for edit number in numbers { number *= factor }
 }
 
 fn warm() -> Relation<List<Int>> { Relation("warm", :adds(Ratio(10)), add_to_each(_, 10)) }

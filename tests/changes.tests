@@ -1,9 +1,6 @@
 // Which transformations count as having changed their input.
 import metamorphic { ChainCounts, Compared, Options, Ratio, Relation, Tally, check }
-
-const missing = 0.0 / 0.0
-
-fn reverse_all(edit readings: List<F64>) { readings.reverse() }
+import ./helpers { float_reversal, nan, one_step, reordering, set_to }
 
 // This has a bug. It should skip a missing reading, and not stop there.
 fn total_to_first_gap(readings: [F64]) -> F64 {
@@ -12,15 +9,11 @@ fn total_to_first_gap(readings: [F64]) -> F64 {
 }
 
 test "a bug that only an input with a NaN shows is caught" {
-  inputs: List<List<F64>> = [[1.0, 2.0], [1.0, missing, 5.0]]
-  report = check([Relation("reverse", :keeps, reverse_all)], inputs, all => total_to_first_gap(all))
+  inputs: List<List<F64>> = [[1.0, 2.0], [1.0, nan, 5.0]]
+  report = check([float_reversal()], inputs, all => total_to_first_gap(all))
   expect report.verdict() == :failed
   expect report.failures.map(failure => (failure.before.output, failure.after.output))
     == [(1.0, 5.0)]
-}
-
-fn reverse_entries(edit incomes: Map<Text, Int>) {
-  incomes = Map.of(incomes.entry_list().reversed(), entry => (entry.key, entry.value))
 }
 
 // This has a bug too. It takes the allowance from whichever income comes first.
@@ -30,11 +23,11 @@ fn taxable(incomes: Map<Text, Int>) -> Int {
 
 test "a function that depends on the order of a Map is caught" {
   incomes = Map<Text, Int>.of_pairs([("wages", 900), ("interest", 30)])
-  report = check([Relation("reorder", :keeps, reverse_entries)], [incomes], taxable)
+  report = check([reordering()], [incomes], taxable)
   expect report.verdict() == :failed and report.never_applied().is_empty()
 }
 
-const numbers = [missing, -missing, 0.0, -0.0, 1.0, F64.infinity()]
+const numbers = [nan, -nan, 0.0, -0.0, 1.0, F64.infinity()]
 
 type Pick = Int where 0 <= it < 6
 type Tree = leaf(F64) | twig(F64) | fork(Tree, Tree)
@@ -59,20 +52,18 @@ fn Assortment.new(picks: [Pick; 16]) -> Assortment {
   orders: List<List<Int>> = [[], [1], [2], [1, 2], [1, 2, 3], [1, 3, 2]]
   tip: Tree = if picks[0] < 3 { :leaf(picked[1]) } else { :twig(picked[1]) }
   Assortment {
-    list: [picked[2], missing, picked[3]] + List.filled(picks[4], missing),
-    array: [F32(missing), F32(picked[5])],
-    queue: Deque.of([missing, picked[6]] + List.filled(picks[7], missing)),
-    pair: (missing, "{picks[8]}"),
+    list: [picked[2], nan, picked[3]] + List.filled(picks[4], nan),
+    array: [F32(nan), F32(picked[5])],
+    queue: Deque.of([nan, picked[6]] + List.filled(picks[7], nan)),
+    pair: (nan, "{picks[8]}"),
     maybe: if picks[9] < 3 { some(picked[10]) } else { none },
-    tree: :fork(:leaf(missing), tip),
+    tree: :fork(:leaf(nan), tip),
     boxed: Box.of(picked[11]),
     frozen: Frozen.of(picked[12]),
-    by_key: Map.of_pairs([(0, picked[13])] + orders[picks[14]].map(key => (key, missing))),
+    by_key: Map.of_pairs([(0, picked[13])] + orders[picks[14]].map(key => (key, nan))),
     keys: Set.of(orders[picks[15]]),
   }
 }
-
-fn set_to(edit input: Assortment, target: Assortment) { input = target }
 
 test "a transformation is run just when its result prints differently" (picks: [Pick; 16]) {
   input = Assortment(picks)
@@ -82,7 +73,7 @@ test "a transformation is run just when its result prints differently" (picks: [
       new_picks[part] = pick
       target = Assortment(new_picks)
       var seen = List<Text>()
-      report = check([Relation("set", :keeps, set_to(_, target))], [input], given => {
+      report = check([Relation<Assortment>("set", :keeps, set_to(_, target))], [input], given => {
         seen.push("{given}")
         0
       })
@@ -109,7 +100,7 @@ fn swap_end_of_deque(edit queue: Deque<Int>) {
 test "a change at the very end of a large Set is run" {
   relations = [Relation("swap the last two", :keeps, swap_end_of_set)]
   input = Set.of(List.filled_by(2000, at => at))
-  report = check(relations, [input], keys => keys.key_at(1999), Options { max_steps: 1 })
+  report = check(relations, [input], keys => keys.key_at(1999), one_step)
   expect report.verdict() == :failed
   expect report.failures.map(failure => (failure.before.output, failure.after.output))
     == [(1999, 1998)]
@@ -118,7 +109,7 @@ test "a change at the very end of a large Set is run" {
 test "a change at the very end of a large Deque is run" {
   relations = [Relation("swap the last two", :keeps, swap_end_of_deque)]
   input = Deque.of(List.filled_by(2000, at => at))
-  report = check(relations, [input], queue => queue[1999], Options { max_steps: 1 })
+  report = check(relations, [input], queue => queue[1999], one_step)
   expect report.verdict() == :failed
   expect report.failures.map(failure => (failure.before.output, failure.after.output))
     == [(1999, 1998)]
@@ -133,7 +124,7 @@ test "a change at the very end of a large array is run" {
 
 test "a chain is only back at its start when a Map's order is too" {
   incomes = Map<Text, Int>.of_pairs([("wages", 900), ("interest", 30)])
-  report = check([Relation("reorder", :keeps, reverse_entries)], [incomes], all => all.size)
+  report = check([reordering()], [incomes], all => all.size)
   expect report.chains == ChainCounts { passed: 2, circular: 1 }
 }
 
@@ -145,7 +136,7 @@ fn reverse_lent(edit series: Lent) { series.readings.reverse() }
 
 test "a record that lends its private fields is compared by them" {
   relations = [Relation("reverse", :keeps, reverse_lent)]
-  inputs = [Lent { readings: [missing] }, Lent { readings: [1.0, missing, 5.0] }]
+  inputs = [Lent { readings: [nan] }, Lent { readings: [1.0, nan, 5.0] }]
   report = check(relations, inputs, series => total_to_first_gap(series.readings))
   expect report.tallies == [Tally { name: "reverse", failed: 3, unchanged: 1 }]
 }
@@ -156,7 +147,7 @@ fn reverse_hidden(edit series: Hidden) { series.readings.reverse() }
 
 test "a run doesn't pass if a NaN in a private field kept an input from being tested" {
   relations = [Relation("reverse", :keeps, reverse_hidden)]
-  inputs = [Hidden { readings: [1.0, 2.0] }, Hidden { readings: [1.0, missing, 5.0] }]
+  inputs = [Hidden { readings: [1.0, 2.0] }, Hidden { readings: [1.0, nan, 5.0] }]
   report = check(relations, inputs, series => total_to_first_gap(series.readings))
   expect report.verdict() == :incomplete
   expect report.tallies == [Tally { name: "reverse", passed: 3, unclear: 1 }]
@@ -180,15 +171,10 @@ test "a run that passes has tried every change, and only a hidden NaN keeps one 
     List.filled_by(2, at => Relation("set {at}", :keeps, set_hidden(_, at, numbers[targets[at]])))
 
   var calls = 0
-  report = check(
-    relations,
-    inputs,
-    _ => {
-      calls += 1
-      0
-    },
-    Options { max_steps: 1 },
-  )
+  report = check(relations, inputs, _ => {
+    calls += 1
+    0
+  }, one_step)
 
   changes = List.filled_by(2, at => {
     inputs.count(series => "{series.readings[at]}" != "{numbers[targets[at]]}")
@@ -203,10 +189,10 @@ test "a run that passes has tried every change, and only a hidden NaN keeps one 
 test "a step to or from a hidden NaN is run, and each one between two of them is reported" {
   relations = [
     Relation("fill", :keeps, set_hidden(_, 0, 1.0)),
-    Relation("blank", :keeps, set_hidden(_, 0, missing)),
+    Relation("blank", :keeps, set_hidden(_, 0, nan)),
   ]
 
-  report = check(relations, [Hidden { readings: [missing] }], _ => 0)
+  report = check(relations, [Hidden { readings: [nan] }], _ => 0)
   expect report.chains == ChainCounts { passed: 2, circular: 1 }
   expect report.tallies[0] == Tally { name: "fill", passed: 2, unchanged: 1 }
   expect report.tallies[1] == Tally { name: "blank", passed: 1, unclear: 2 }
@@ -223,8 +209,8 @@ test "a run that failed still names every relation that had a step skipped" {
     Relation("double", :scales(Ratio(2)), double_hidden),
   ]
 
-  inputs = [Hidden { readings: [1.0, 2.0] }, Hidden { readings: [1.0, missing, 5.0] }]
-  report = check(relations, inputs, series => series.readings[0], Options { max_steps: 1 })
+  inputs = [Hidden { readings: [1.0, 2.0] }, Hidden { readings: [1.0, nan, 5.0] }]
+  report = check(relations, inputs, series => series.readings[0], one_step)
   expect report.verdict() == :failed and report.chains == ChainCounts { passed: 1, failed: 1 }
   expect report.text_with(series => "{series.readings}", first => "{first}") == """
     FAILED: 1 chain passed, 1 failed.

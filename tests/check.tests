@@ -2,17 +2,10 @@
 import metamorphic { Amount, ChainCounts, Options, Ratio, Relation, Sample, Tally, Tolerance }
 import metamorphic { check, check_by }
 import random { Rng }
+import ./helpers { append, multiply, one_step, reversal, shuffling }
 
-fn reverse_all(edit numbers: List<Int>) { numbers.reverse() }
-fn append(edit numbers: List<Int>, number: Int) { numbers.push(number) }
-fn shuffle(edit numbers: List<Int>, edit rng: Rng) { rng.shuffle(edit numbers) }
 fn drop_zeros(edit numbers: List<Int>) { numbers.retain(number => number != 0) }
 
-fn multiply(edit numbers: List<Int>, factor: Int) {
-  for edit number in numbers { number *= factor }
-}
-
-fn reversal() -> Relation<List<Int>> { Relation("reverse", :keeps, reverse_all) }
 fn credit() -> Relation<List<Int>> { Relation("add 5", :raises, append(_, 5)) }
 fn debit() -> Relation<List<Int>> { Relation("add -7", :lowers, append(_, -7)) }
 fn doubling() -> Relation<List<Int>> { Relation("double", :scales(Ratio(2)), multiply(_, 2)) }
@@ -27,7 +20,7 @@ test "a function that obeys its relations passes" (numbers: List<i16>, seed: Int
     doubling(),
     negation(),
     Relation("wipe", :scales(Ratio(0)), multiply(_, 0)),
-    Relation.random("shuffle", :keeps, shuffle),
+    shuffling(),
   ]
 
   report = check(relations, [[1, 2, 3, 4, 5], numbers.map(Int)], total, Options { seed })
@@ -91,8 +84,7 @@ test "a transformation that changes nothing isn't a pass, and the function isn't
 }
 
 test "every transformation that never applied is named" {
-  report =
-    check([reversal(), credit(), doubling(), debit()], [[0]], total, Options { max_steps: 1 })
+  report = check([reversal(), credit(), doubling(), debit()], [[0]], total, one_step)
   expect report.never_applied() == ["reverse", "double"]
 }
 
@@ -196,7 +188,7 @@ test "relations that share a name are counted apart" {
   relations = [5, 6].map(number => Relation("add", :keeps, append(_, number)))
     + [Relation("add", :keeps, drop_zeros)]
 
-  report = check(relations, [[1]], total, Options { max_steps: 1 })
+  report = check(relations, [[1]], total, one_step)
   expect report.failures.map(failure => (failure.after.output, failure.times)) == [(6, 1), (7, 1)]
   expect report.tallies.map(tally => (tally.failed, tally.unchanged)) == [(1, 0), (1, 0), (0, 1)]
   expect report.never_applied() == ["add"]

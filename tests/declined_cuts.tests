@@ -1,7 +1,7 @@
 // Shrinking with ways that only accept a few cuts at a time. A declined cut uses no call, so
 // nothing but a test's time limit can tell how many were asked for.
 import metamorphic { Cutter, Options, Relation, check }
-import ./lists { count_items, one_to, only_shrunk, reversal }
+import ./helpers { count_items, one_to, only_shrunk, reversal }
 
 const no_limit = Options { max_steps: 1, max_shrink_calls: Int.max_value() }
 

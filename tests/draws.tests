@@ -1,9 +1,7 @@
 // A random transformation is drawn again when it leaves its input unchanged.
 import metamorphic { ChainCounts, Options, Relation, Sample, Tally, check }
 import random { Rng }
-
-fn shuffle(edit numbers: List<Int>, edit rng: Rng) { rng.shuffle(edit numbers) }
-fn shuffling() -> Relation<List<Int>> { Relation.random("shuffle", :keeps, shuffle) }
+import ./helpers { one_step, shuffling }
 
 test "a shuffle of two items passes a sum and fails a first item, whatever the seed" {
   options = Options { max_steps: 1, seed: each(0..100) }
@@ -41,15 +39,10 @@ test "an unlucky draw doesn't end a random chain" {
 
 test "a step whose draws all change nothing counts once as unchanged" {
   var calls = 0
-  report = check(
-    [shuffling()],
-    [[7]],
-    numbers => {
-      calls += 1
-      numbers.sum()
-    },
-    Options { max_steps: 1 },
-  )
+  report = check([shuffling()], [[7]], numbers => {
+    calls += 1
+    numbers.sum()
+  }, one_step)
 
   expect calls == 1 and report.tallies == [Tally { name: "shuffle", unchanged: 1 }]
   expect report.chains == ChainCounts {} and report.never_applied() == ["shuffle"]
@@ -113,7 +106,7 @@ fn fill_if_lucky(edit hidden: Hidden, edit rng: Rng, lucky: Int) {
 test "a draw that can't be compared ends the drawing, and counts once as skipped" {
   lucky = each(0..3)
   relations = [Relation.random("fill", :keeps, fill_if_lucky(_, _, lucky))]
-  report = check(relations, [Hidden { reading: 0.0 / 0.0 }], _ => 0, Options { max_steps: 1 })
+  report = check(relations, [Hidden { reading: 0.0 / 0.0 }], _ => 0, one_step)
   expect report.tallies[0]
     == if lucky == 0 {
       Tally { name: "fill", passed: 1 }

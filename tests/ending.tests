@@ -1,8 +1,6 @@
 // Ending a test whose inputs or outputs don't print, or are too long to read.
 import metamorphic { Amount, NotPassed, Options, Relation, Report, Tally, Verdict, check, check_by }
-
-fn reverse_all(edit numbers: List<Int>) { numbers.reverse() }
-fn reversal() -> Relation<List<Int>> { Relation("reverse", :keeps, reverse_all) }
+import ./helpers { one_step, one_to, reversal }
 
 fn first_item_report(input: List<Int>) -> Report<List<Int>, Int?> {
   check_by(
@@ -10,7 +8,7 @@ fn first_item_report(input: List<Int>) -> Report<List<Int>, Int?> {
     [input],
     numbers => numbers.first(),
     first => if first is some(number) { Amount.of(number) } else { :undefined },
-    Options { max_steps: 1 },
+    one_step,
   )
 }
 
@@ -32,8 +30,8 @@ test "a test with an optional output can end with its verdict and its report" {
 }
 
 test "a failure on a long input can be made short enough to read" {
-  input = List.filled_by(2000, at => at + 1)
-  report = check([reversal()], [input], numbers => numbers[0], Options { max_steps: 1 })
+  input = one_to(2000)
+  report = check([reversal()], [input], numbers => numbers[0], one_step)
   report.require_pass_with(numbers => "{numbers.size} items", first => "{first}") catch problem {
     expect "{problem}" == """
       FAILED: 0 chains passed, 1 failed.
@@ -57,7 +55,7 @@ test "a failure on a long input can be made short enough to read" {
 type Secret { number: Int }
 type Small = Int where -1 <= it <= 2
 
-fn add(edit secret: Secret, more: Int) { secret.number += more }
+fn add_to_secret(edit secret: Secret, more: Int) { secret.number += more }
 
 fn show_input(secret: Secret, padding: Size) -> Text { "in {secret.number}".pad_end(padding) }
 
@@ -77,11 +75,11 @@ test "any run ends a test just if it didn't pass, with its verdict and all of it
 ) {
   padding = each(0, 20_000)
   report = check_by(
-    steps.map(more => Relation("add {more}", :raises, add(_, more))),
+    steps.map(more => Relation("add {more}", :raises, add_to_secret(_, more))),
     [Secret { number: 0 }],
     secret => some(Secret { number: secret.number * slope }),
     output => Amount.of(output?.number else panic("there's always an output")),
-    Options { max_steps: 1 },
+    one_step,
   )
 
   verdict: Verdict = if steps.any(more => more * slope < 0) {

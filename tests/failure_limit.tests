@@ -1,17 +1,14 @@
 // Only the first failures are kept.
 import metamorphic { Options, Relation, Report, Tolerance, check }
 import random { Rng }
-import ./lists { one_to }
-
-fn append(edit numbers: List<Int>, more: List<Int>) { numbers.append(more) }
-fn shuffle(edit numbers: List<Int>, edit rng: Rng) { rng.shuffle(edit numbers) }
+import ./helpers { append, leave_alone, one_to, shuffling }
 
 test "one drift gives 100 failures, and a count of the rest" {
   relations = [
-    Relation("append 1", :keeps, append(_, [1])),
-    Relation("append 2", :keeps, append(_, [2])),
-    Relation("append 3", :keeps, append(_, [3])),
-    Relation.random("shuffle", :keeps, shuffle),
+    Relation("append 1", :keeps, append(_, 1)),
+    Relation("append 2", :keeps, append(_, 2)),
+    Relation("append 3", :keeps, append(_, 3)),
+    shuffling(),
   ]
 
   options = Options { tolerance: Tolerance { absolute: 3.0 }, random_chains: 200 }
@@ -20,9 +17,11 @@ test "one drift gives 100 failures, and a count of the rest" {
   expect "{report}".ends_with("\n\nNot shown: 1,660 more failures.")
 }
 
+fn append_two_twos(edit numbers: List<Int>) { numbers.append([2, 2]) }
+
 // "One" only fails when it's taken twice, which is seen before "two" fails by itself.
 fn one_and_two(max_failures: Int, more: [Relation<List<Int>>] = []) -> Report<List<Int>, Int> {
-  relations = [Relation("one", :keeps, append(_, [1])), Relation("two", :keeps, append(_, [2, 2]))]
+  relations = [Relation("one", :keeps, append(_, 1)), Relation("two", :keeps, append_two_twos)]
   options = Options { max_steps: 2, tolerance: Tolerance { absolute: 0.5 }, max_failures }
   check(relations.list() + more, [[]], numbers => numbers.size, options)
 }
@@ -50,7 +49,7 @@ test "a shorter failure takes the place of a longer one that was seen first" {
 }
 
 test "the count comes straight after the last failure" {
-  expect "{one_and_two(1, [Relation("nothing", :keeps, append(_, []))])}".ends_with(
+  expect "{one_and_two(1, [Relation("nothing", :keeps, leave_alone)])}".ends_with(
     "  output: 2\n\nNot shown: 1 more failure.\n\nNever applied:\n  nothing"
   )
 }

@@ -1,18 +1,16 @@
 // Changes beside a part that can't be compared, for a NaN in a private field.
 import metamorphic { ChainCounts, Compared, Options, Relation, Tally, check }
-
-const one_step = Options { max_steps: 1 }
+import ./helpers { leave_alone, nan, one_step, reordering, tally_of }
 
 type Probe { reading: F64 }
 
-const broken = Probe { reading: 0.0 / 0.0 }
+const broken = Probe { reading: nan }
 
 data ProbeFirst { probe: Probe, count: Int }
 data ProbeLast { count: Int, probe: Probe }
 
 fn bump_first(edit sensor: ProbeFirst) { sensor.count += 1 }
 fn bump_last(edit sensor: ProbeLast) { sensor.count += 1 }
-fn leave_alone<Sensor>(edit _sensor: Sensor) {}
 
 fn expect_bump_is_run<Sensor: Owned + Copy + Compared>(
   sensor: Sensor,
@@ -50,7 +48,7 @@ fn part_of(kind: Kind) -> Part {
   match kind {
     :count(number) => :count(number)
     :working(serial) => :meter(Meter { reading: 1.0, serial })
-    :broken(serial) => :meter(Meter { reading: 0.0 / 0.0, serial })
+    :broken(serial) => :meter(Meter { reading: nan, serial })
   }
 }
 
@@ -60,17 +58,15 @@ type Nested = last(Part) | more(Part, Nested)
 
 Lent is Compared { may read }
 
-fn set_to<Input: Owned + Copy>(edit input: Input, target: Input) { input = target }
-
 // Takes one step from the parts `from` to the parts `to`, in an input that `arrange` makes of them.
-fn tally_of<Input: Owned + Copy + Compared>(
+fn arranged_tally<Input: Owned + Copy + Compared>(
   from: [Kind; 3],
   to: [Kind; 3],
   arrange: fn(Part, Part, Part) -> Input,
 ) -> Tally {
   input = arrange(part_of(from[0]), part_of(from[1]), part_of(from[2]))
   target = arrange(part_of(to[0]), part_of(to[1]), part_of(to[2]))
-  check([Relation<Input>("set", :keeps, set_to(_, target))], [input], _ => 0, one_step).tallies[0]
+  tally_of(input, target)
 }
 
 test "a step is run just when a part that can be compared has changed, wherever it stands" (
@@ -97,30 +93,25 @@ test "a step is run just when a part that can be compared has changed, wherever 
     expected.unchanged = 1
   }
 
-  expect tally_of(from, to, (first, middle, last) => Row { first, middle, last }) == expected
-  expect tally_of(from, to, (a, b, c) => Lent { parts: [a, b, c] }) == expected
-  expect tally_of(from, to, (a, b, c) => Nested.more(a, :more(b, :last(c)))) == expected
-  expect tally_of(from, to, (a, b, c) => (some(a), Box.of((b, c)))) == expected
-  expect tally_of(from, to, (a, b, c) => [a, b, c].list()) == expected
-  expect tally_of(from, to, (a, b, c) => Deque.of([a, b, c])) == expected
-  expect tally_of(from, to, (a, b, c) => Map.of_pairs([(1, a), (2, b), (3, c)])) == expected
-  expect tally_of(from, to, (a, b, c) => Frozen.of((a, b, c))) == expected
-  expect tally_of(from, to, (a, b, c) => (a, Frozen.of((Frozen.of(b), c)))) == expected
+  expect arranged_tally(from, to, (first, middle, last) => Row { first, middle, last }) == expected
+  expect arranged_tally(from, to, (a, b, c) => Lent { parts: [a, b, c] }) == expected
+  expect arranged_tally(from, to, (a, b, c) => Nested.more(a, :more(b, :last(c)))) == expected
+  expect arranged_tally(from, to, (a, b, c) => (some(a), Box.of((b, c)))) == expected
+  expect arranged_tally(from, to, (a, b, c) => [a, b, c].list()) == expected
+  expect arranged_tally(from, to, (a, b, c) => Deque.of([a, b, c])) == expected
+  expect arranged_tally(from, to, (a, b, c) => Map.of_pairs([(1, a), (2, b), (3, c)])) == expected
+  expect arranged_tally(from, to, (a, b, c) => Frozen.of((a, b, c))) == expected
+  expect arranged_tally(from, to, (a, b, c) => (a, Frozen.of((Frozen.of(b), c)))) == expected
 }
 
 fn add_probe(edit probes: List<Probe>) { probes.push(broken) }
-
-fn reverse_entries(edit probes: Map<Int, Probe>) {
-  probes = Map.of(probes.entry_list().reversed(), entry => (entry.key, entry.value))
-}
 
 test "a new size or a new order of keys is a change, even if every item is hidden" {
   grown = check([Relation("add", :keeps, add_probe)], [[broken].list()], _ => 0, one_step)
   expect grown.verdict() == :passed
 
   probes = Map<Int, Probe>.of_pairs([(1, broken), (2, broken)])
-  expect check([Relation("reorder", :keeps, reverse_entries)], [probes], _ => 0).verdict()
-    == :passed
+  expect check([reordering()], [probes], _ => 0).verdict() == :passed
 }
 
 fn negate(edit sensor: ProbeFirst) { sensor.count = -sensor.count }
@@ -139,10 +130,9 @@ Draft is Compared {
 }
 
 test "a type's own `is_same_as` decides for it, and a change beside it is still run" {
-  (reading, count) = (each(1.0, 0.0 / 0.0), each(0, 1))
+  (reading, count) = (each(1.0, nan), each(0, 1))
   input = (Draft { probe: Probe { reading }, revision: 1 }, 0)
   target = (Draft { probe: Probe { reading }, revision: 2 }, count)
-  relations = [Relation<(Draft, Int)>("set", :keeps, set_to(_, target))]
-  tally = check(relations, [input], _ => 0, one_step).tallies[0]
+  tally = tally_of(input, target)
   expect tally.passed == count and tally.unclear == if reading.is_nan() { 1 - count } else { 0 }
 }

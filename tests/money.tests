@@ -1,28 +1,28 @@
 // The tolerance that README.md advises for money in floats.
 import metamorphic { ChainCounts, Options, Ratio, Relation, Tolerance, check }
 import random { Rng }
+import ./helpers { float_reversal, shuffle }
 
 const advised = Options { max_steps: 1, tolerance: Tolerance { absolute: 0.0051 } }
 
 fn rounded_total(amounts: List<F64>) -> F64 { (amounts.sum() * 100.0).round() / 100.0 }
-fn reverse_all(edit amounts: List<F64>) { amounts.reverse() }
-fn reversal() -> Relation<List<F64>> { Relation("reverse", :keeps, reverse_all) }
 
 test "a total on half a cent may be rounded either way" {
   amounts: List<F64> = [6.346, 8.991, 9.568]
   expect rounded_total(amounts) == 24.91 and rounded_total(amounts.reversed()) == 24.9
-  expect check([reversal()], [amounts], rounded_total, advised).chains == ChainCounts { passed: 1 }
+  expect check([float_reversal()], [amounts], rounded_total, advised).chains
+    == ChainCounts { passed: 1 }
 }
 
 test "none of 10,000 lists of three amounts fails" {
   var rng = random.new(0)
   inputs = List.filled_by(10_000, _ => List.filled_by(3, _ => F64(rng.between(1, 9999)) / 1000.0))
-  expect check([reversal()], inputs, rounded_total, advised).verdict() == :passed
+  expect check([float_reversal()], inputs, rounded_total, advised).verdict() == :passed
 }
 
 test "totals that are two cents apart fail" {
   report = check(
-    [reversal()],
+    [float_reversal()],
     [[6.346, 8.991, 9.568]],
     amounts => if amounts[0] == 6.346 { 24.9 } else { 24.92 },
     advised,
@@ -47,7 +47,6 @@ fn amounts_on_a_tie(count: Count, dropped: Digits, has_debts: Bool, edit rng: Rn
   tenths.map(amount => F64(amount) / 1000.0)
 }
 
-fn shuffle(edit amounts: List<F64>, edit rng: Rng) { rng.shuffle(edit amounts) }
 fn tip(edit amounts: List<F64>) { amounts[0] += 0.1 }
 
 fn take_a_third(edit amounts: List<F64>) {
@@ -64,8 +63,8 @@ test "at any size that the advice covers, rounding passes and two cents fail" (
   amounts = amounts_on_a_tie(count, dropped, has_debts, edit rng)
   tipping = Relation("tip", :adds(Ratio(1, 10)), tip)
   relations = [
-    reversal(),
-    Relation.random("shuffle", :keeps, shuffle),
+    float_reversal(),
+    Relation<List<F64>>.random("shuffle", :keeps, shuffle),
     Relation("take a third", :scales(Ratio(1, 3)), take_a_third),
     tipping,
   ]

@@ -1,7 +1,7 @@
 import metamorphic { ChainCounts, Options, Relation, Tolerance, check }
 import random { Rng }
+import ./helpers { add, append, leave_alone }
 
-fn add(edit number: Int, more: Int) { number += more }
 fn add_some(edit number: Int, edit rng: Rng) { number += rng.between(1, 1000) }
 
 fn count_down(edit number: Int) {
@@ -45,9 +45,7 @@ test "the seed decides every random choice" {
 }
 
 // These inputs are the steps that were taken, so each call of the function shows a chain.
-fn note(edit steps: List<Int>, step: Int) { steps.push(step) }
 fn note_a_draw(edit steps: List<Int>, edit rng: Rng) { steps.push(rng.below(1 << 60)) }
-fn leave_alone(edit _steps: List<Int>) {}
 
 // Returns the chains of `random_steps` steps that were run, from this many empty inputs.
 fn chains_run(relations: [Relation<List<Int>>], inputs: Size, options: Options) -> List<List<Int>> {
@@ -61,7 +59,7 @@ fn chains_run(relations: [Relation<List<Int>>], inputs: Size, options: Options) 
 }
 
 fn three_notes() -> List<Relation<List<Int>>> {
-  List.filled_by(3, step => Relation("note {step}", :keeps, note(_, step)))
+  List.filled_by(3, step => Relation("note {step}", :keeps, append(_, step)))
 }
 
 // There are 3^60 such chains, so two won't be the same by chance.
@@ -95,7 +93,7 @@ test "each step that applies is as likely as another, whatever came before it" {
 test "a long chain runs to its end, and is still choosing from every relation there" {
   relations = List.filled_by(
     40,
-    step => Relation("note {step}", if step % 2 == 0 { :raises } else { :lowers }, note(_, step)),
+    step => Relation("note {step}", if step % 2 == 0 { :raises } else { :lowers }, append(_, step)),
   )
   [chain] = chains_run(relations, 1, Options { max_steps: 1, random_chains: 1, random_steps: 2000 })
     else panic("one chain was asked for")

@@ -1,7 +1,7 @@
 // Shrinking a failure whose steps make random choices.
 import metamorphic { Options, Relation, Tolerance, check }
 import random { Rng }
-import ./lists { append_zero, items, one_to, only_shrunk, reversal, sample }
+import ./helpers { Refused, append, items, one_step, one_to, only_shrunk, reversal, sample }
 
 fn append_drawn(edit numbers: List<Int>, edit rng: Rng, most: Int) {
   numbers.push(rng.between(1, most))
@@ -92,7 +92,7 @@ test "a cut gets up to 20 fresh tries, and the next cut repeats the one that was
       is_lucky = numbers[..] is [2, _] and drawn.size == lucky_try + 1
       if numbers.size == 3 or is_lucky { 1 } else { 0 }
     },
-    Options { max_steps: 1 },
+    one_step,
     [items()],
   )
 
@@ -107,8 +107,6 @@ test "a cut gets up to 20 fresh tries, and the next cut repeats the one that was
   }
 }
 
-type Refused {}
-
 test "a try in which the function fails or is undefined is followed by a fresh one" {
   is_failure = each(true, false)
   var tries = 0
@@ -122,7 +120,7 @@ test "a try in which the function fails or is undefined is followed by a fresh o
       if is_failure { fail Refused {} }
       0.0 / 0.0
     },
-    Options { max_steps: 1 },
+    one_step,
     [items()],
   )
 
@@ -134,7 +132,7 @@ test "a cut gets fresh tries just if one of the failure's own steps is random" {
   steps: List<Bool> = [each(true, false), each(true, false)]
   var tries = 0
   report = check(
-    [appending(many), Relation("zero", :keeps, append_zero)],
+    [appending(many), Relation("zero", :keeps, append(_, 0))],
     [[-1]],
     numbers => {
       if numbers.first() != -1 {

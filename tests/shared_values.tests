@@ -1,5 +1,6 @@
 // Inputs that share a Frozen value.
 import metamorphic { ChainCounts, Compared, Options, Ratio, Relation, Tally, check }
+import ./helpers { leave_alone, one_step, reverse_entries, tally_of }
 
 type Part = bolt(Int) | pair(Int, Frozen<Part>, Frozen<Part>)
 
@@ -32,7 +33,6 @@ const levels = 100
 data Counted<Shared: Owned> { shared: Shared, count: Int }
 
 fn negate<Shared: Owned>(edit input: Counted<Shared>) { input.count = -input.count }
-fn leave_alone<Shared: Owned>(edit _input: Counted<Shared>) {}
 
 // Takes steps that change the rest of the input, that change it back, and that change nothing.
 fn expect_never_read<Shared: Owned + Copy + Compared>(take shared: Shared) {
@@ -108,8 +108,7 @@ test "whatever it holds, it isn't read for a step that changes something outside
 data Form { incomes: Frozen<Map<Text, Int>>, readings: Frozen<List<F64>> }
 
 fn reorder(edit form: Form) {
-  entries = form.incomes.entry_list().reversed()
-  form.incomes = Frozen.of(Map.of(entries, entry => (entry.key, entry.value)))
+  form.incomes.edit_value(incomes => reverse_entries(edit incomes))
 }
 
 fn rebuild(edit form: Form) { form.readings = Frozen.of(copy form.readings.value) }
@@ -124,20 +123,13 @@ test "a frozen Map in a new order is a change, and a new copy of a frozen NaN is
     [Relation("reorder", :keeps, reorder), Relation("rebuild", :keeps, rebuild)],
     [form],
     given => given.incomes.values().sum() - min(given.incomes.value_at(0), 100),
-    Options { max_steps: 1 },
+    one_step,
   )
 
   expect report.failures.map(failure => (failure.before.output, failure.after.output))
     == [(830, 900)]
   expect report.tallies
     == [Tally { name: "reorder", failed: 1 }, Tally { name: "rebuild", unchanged: 1 }]
-}
-
-fn set_to<Input: Owned + Copy>(edit input: Input, target: Input) { input = target }
-
-fn tally_of<Input: Owned + Copy + Compared>(from: Input, to: Input) -> Tally {
-  relations = [Relation<Input>("set", :keeps, set_to(_, to))]
-  check(relations, [from], _ => 0, Options { max_steps: 1 }).tallies[0]
 }
 
 fn expect_inner_not_read<Outer: Owned + Copy + Compared>(outer: Outer) {

@@ -1,9 +1,8 @@
 // Cutting a failure's input down to the pieces that matter.
 import metamorphic { ChainCounts, Cutter, Options, PieceCount, Ratio, Relation, Report, Sample }
 import metamorphic { NotPassed, Shrunk, Tolerance, check }
-import ./lists { append_zero, count_items, items, one_to, only_shrunk, reversal, sample }
-
-const one_step = Options { max_steps: 1 }
+import ./helpers { Refused, append, count_items, items, multiply, nan, one_step, one_to }
+import ./helpers { only_shrunk, reversal, sample }
 
 // Also returns how often the function was called.
 fn first_multiple_run(options: Options) -> (Report<List<Int>, Int>, Int) {
@@ -52,7 +51,7 @@ test "the limit only stops shrinking that needs another call" {
 
 test "each failure gets 10,000 calls, and keeps its original example if no cut is kept" {
   var calls = 0
-  relations = [reversal(), Relation("append a zero", :keeps, append_zero)]
+  relations = [reversal(), Relation("append a zero", :keeps, append(_, 0))]
   report = check(
     relations,
     [one_to(3000)],
@@ -77,7 +76,7 @@ test "each failure gets 10,000 calls, and keeps its original example if no cut i
 
 test "a try isn't kept if a shorter part of its steps fails" {
   report = check(
-    [Relation("append a zero", :keeps, append_zero)],
+    [Relation("append a zero", :keeps, append(_, 0))],
     [one_to(6)],
     numbers => if numbers.size < 3 { 0 } else { numbers.size },
     Options { max_steps: 2, tolerance: Tolerance { absolute: 0.5 } },
@@ -90,17 +89,11 @@ test "a try isn't kept if a shorter part of its steps fails" {
   expect (shrunk.before.input.size, shrunk.before.output, shrunk.after.output) == (3, 3, 5)
 }
 
-fn double(edit numbers: List<Int>) {
-  for edit number in numbers { number *= 2 }
-}
-
 test "a try isn't kept if a step leaves its input unchanged" {
-  relations = [Relation("double", :scales(Ratio(2)), double)]
+  relations = [Relation("double", :scales(Ratio(2)), multiply(_, 2))]
   shrunk = only_shrunk(check(relations, [[0, 5, 0]], all => all.sum() + 1, one_step, [items()]))
   expect shrunk.before == sample([5], 6) and shrunk.after == sample([10], 11)
 }
-
-const nan = 0.0 / 0.0
 
 test "a try isn't kept for an undefined output that the original didn't have" {
   report = check(
@@ -137,7 +130,7 @@ fn reverse_unless_ten(edit numbers: List<Int>) {
 test "an undefined output in the lead-up isn't one of the original example's" {
   report = check(
     [
-      Relation("append a zero", :keeps, append_zero),
+      Relation("append a zero", :keeps, append(_, 0)),
       Relation("reverse", :keeps, reverse_unless_ten),
     ],
     [one_to(10)],
@@ -150,14 +143,12 @@ test "an undefined output in the lead-up isn't one of the original example's" {
   expect failure.lead_up.size == 1 and (try failure.shrunk).before.input.size == 4
 }
 
-type TooFew {}
-
 test "a try isn't kept if the function fails, and the run goes on" {
   report = check(
     [reversal()],
     [one_to(10)],
     numbers => {
-      if numbers.size < 4 { fail TooFew {} }
+      if numbers.size < 4 { fail Refused {} }
       numbers[0]
     },
     one_step,
@@ -261,7 +252,7 @@ test "with no way to cut, nothing is shrunk" {
 }
 
 test "every form of the text shows the shrunk example in place of the original" {
-  relations = [Relation("double", :scales(Ratio(2)), double)]
+  relations = [Relation("double", :scales(Ratio(2)), multiply(_, 2))]
   report = check(relations, [List.filled(2000, 5)], all => all.sum() + 1, one_step, [items()])
   text = """
     FAILED: 0 chains passed, 1 failed.

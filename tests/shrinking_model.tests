@@ -1,8 +1,9 @@
-// Judges shrunk examples by a slow model, which is written from the ticket. It doesn't say which
-// cuts to try, only what may be kept and when the shrinking is finished.
+// Judges shrunk examples by a slow model of the rules under "Shrinking" in README.md. It doesn't
+// say which cuts to try, only what may be kept and when the shrinking is finished.
 import metamorphic { Amount, Cutter, Effect, Failure, Options, PieceCount, Ratio, Relation, Report }
 import metamorphic { Tolerance, check_by }
 import random { Rng }
+import ./helpers { Refused }
 
 type Piles = [List<Int>; 2]
 
@@ -62,8 +63,6 @@ data World {
   salt: u16,
   has_undefined: Bool,
 }
-
-type Refused {}
 
 fn total(piles: Piles) -> Int { piles[0].size + piles[1].size }
 

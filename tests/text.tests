@@ -1,7 +1,7 @@
 import metamorphic { Amount, ChainCounts, Effect, NotPassed, Options, Ratio, Relation, Report }
 import metamorphic { Tally, Tolerance, check, check_by }
+import ./helpers { add }
 
-fn add(edit number: Int, more: Int) { number += more }
 fn triple(edit number: Int) { number *= 3 }
 
 test "a failure shows both inputs, both outputs and the steps between them" {
@@ -95,7 +95,7 @@ test "the summary gives each count under its own name" {
   )
 }
 
-test "a long report leaves nothing out" {
+test "a long report shows every failure that's kept, and every name that never applied" {
   failing = List.filled_by(120, at => Relation("fails {at}", :keeps, add(_, at + 1)))
   idle = List.filled_by(120, at => Relation("idle {at}", :keeps, add(_, 0)))
   options = Options { max_steps: 1, max_failures: 120 }
