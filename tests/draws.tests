@@ -1,7 +1,7 @@
 // A random transformation is drawn again when it leaves its input unchanged.
 import metamorphic { ChainCounts, Options, Relation, Sample, Tally, check }
 import random { Rng }
-import ./helpers { one_step, shuffling }
+import ./helpers { one_step, shuffling, which_draw }
 
 test "a shuffle of two items passes a sum and fails a first item, whatever the seed" {
   options = Options { max_steps: 1, seed: each(0..100) }
@@ -49,17 +49,6 @@ test "a step whose draws all change nothing counts once as unchanged" {
   expect report.verdict() == :incomplete
 }
 
-// The numbers that the first input's draws get, in order, with the default seed. A transformation
-// that takes one number each time can tell from these which draw it is.
-fn first_numbers() -> List<u64> {
-  var rng = random.stream(0, 0)
-  List.filled_by(100, _ => rng.next())
-}
-
-fn which_draw(edit rng: Rng) -> Int {
-  first_numbers().find(rng.next()) else panic("there were more than 100 draws")
-}
-
 fn note_if_lucky(edit draws: List<Int>, edit rng: Rng, lucky: List<Int>) {
   draw = which_draw(edit rng)
   if lucky.has(draw) { draws.push(draw) }
@@ -95,22 +84,4 @@ test "each step is the first of up to 20 draws that changes the input" {
   )
 
   expect seen == expected and report.tallies == [tally]
-}
-
-type Hidden { reading: F64 }
-
-fn fill_if_lucky(edit hidden: Hidden, edit rng: Rng, lucky: Int) {
-  if which_draw(edit rng) == lucky { hidden.reading = 1.0 }
-}
-
-test "a draw that can't be compared ends the drawing, and counts once as skipped" {
-  lucky = each(0..3)
-  relations = [Relation.random("fill", :keeps, fill_if_lucky(_, _, lucky))]
-  report = check(relations, [Hidden { reading: 0.0 / 0.0 }], _ => 0, one_step)
-  expect report.tallies[0]
-    == if lucky == 0 {
-      Tally { name: "fill", passed: 1 }
-    } else {
-      Tally { name: "fill", unclear: 1 }
-    }
 }

@@ -1,13 +1,120 @@
-// Changes beside a part that can't be compared, for a NaN in a private field.
-import metamorphic { ChainCounts, Compared, Options, Relation, Tally, check }
-import ./helpers { leave_alone, nan, one_step, reordering, tally_of }
+// Inputs with a part that can't be compared, because it has a NaN in a private field.
+import metamorphic { ChainCounts, Compared, Ratio, Relation, Tally, check }
+import random { Rng }
+import ./helpers { FloatPick, Hidden, Lent, leave_alone, nan, odd_floats, one_step, reordering }
+import ./helpers { tally_of, total_to_first_gap, which_draw }
 
-type Probe { reading: F64 }
+type Series = Hidden<List<F64>>
 
-const broken = Probe { reading: nan }
+fn reverse_hidden(edit series: Series) { series.value().reverse() }
 
-data ProbeFirst { probe: Probe, count: Int }
-data ProbeLast { count: Int, probe: Probe }
+test "a run doesn't pass if a NaN in a private field kept an input from being tested" {
+  relations = [Relation("reverse", :keeps, reverse_hidden)]
+  inputs = [Series([1.0, 2.0]), Series([1.0, nan, 5.0])]
+  report = check(relations, inputs, series => total_to_first_gap(series.value()))
+  expect report.verdict() == :incomplete
+  expect report.tallies == [Tally { name: "reverse", passed: 3, unclear: 1 }]
+  expect report.text_with(series => "{series.value()}", total => "{total}") == """
+    INCOMPLETE: 2 chains passed, 1 came back to the start.
+
+    A NaN in a private field hid whether some steps changed the input. To have that record's fields
+    compared, give it the line `is Compared \{ may read \}`. Steps of these were skipped:
+      reverse
+    """
+}
+
+fn set_hidden(edit series: Series, at: Int, reading: F64) { series.value()[at] = reading }
+
+test "a run that passes has tried every change, and only a hidden NaN keeps one from being tried" (
+  picks: [[FloatPick; 2]; 3],
+  targets: [FloatPick; 2],
+) {
+  inputs = picks.map(pair => Series(pair.map(pick => odd_floats[pick])))
+  relations = List.filled_by(
+    2,
+    at => Relation("set {at}", :keeps, set_hidden(_, at, odd_floats[targets[at]])),
+  )
+
+  var calls = 0
+  report = check(relations, inputs, _ => {
+    calls += 1
+    0
+  }, one_step)
+
+  changes = List.filled_by(2, at => {
+    inputs.count(series => "{series.value()[at]}" != "{odd_floats[targets[at]]}")
+  })
+
+  if report.verdict() == :passed { expect calls == inputs.size + changes.sum() }
+  if not inputs.any(series => series.value().any(reading => reading.is_nan())) {
+    expect report.verdict() == if changes.has(0) { :incomplete } else { :passed }
+  }
+}
+
+test "a step to or from a hidden NaN is run, and each one between two of them is reported" {
+  relations = [
+    Relation("fill", :keeps, set_hidden(_, 0, 1.0)),
+    Relation("blank", :keeps, set_hidden(_, 0, nan)),
+  ]
+
+  report = check(relations, [Series([nan])], _ => 0)
+  expect report.chains == ChainCounts { passed: 2, circular: 1 }
+  expect report.tallies[0] == Tally { name: "fill", passed: 2, unchanged: 1 }
+  expect report.tallies[1] == Tally { name: "blank", passed: 1, unclear: 2 }
+  expect report.text_with(_ => "", _ => "").ends_with("skipped:\n  blank")
+}
+
+fn double_hidden(edit series: Series) {
+  for edit reading in series.value() { reading *= 2.0 }
+}
+
+test "a run that failed still names every relation that had a step skipped" {
+  relations = [
+    Relation("reverse", :keeps, reverse_hidden),
+    Relation("double", :scales(Ratio(2)), double_hidden),
+  ]
+
+  inputs = [Series([1.0, 2.0]), Series([1.0, nan, 5.0])]
+  report = check(relations, inputs, series => series.value()[0], one_step)
+  expect report.verdict() == :failed and report.chains == ChainCounts { passed: 1, failed: 1 }
+  expect report.text_with(series => "{series.value()}", first => "{first}") == """
+    FAILED: 1 chain passed, 1 failed.
+
+    The output should be exactly what it was. This failed 1 time.
+      from:   inputs[0]
+      input:  [1, 2]
+      output: 1
+        step: reverse (keeps)
+      input:  [2, 1]
+      output: 2
+
+    A NaN in a private field hid whether some steps changed the input. To have that record's fields
+    compared, give it the line `is Compared \{ may read \}`. Steps of these were skipped:
+      reverse
+      double
+    """
+}
+
+const broken = Hidden(nan)
+
+fn fill_if_lucky(edit probe: Hidden<F64>, edit rng: Rng, lucky: Int) {
+  if which_draw(edit rng) == lucky { probe.value() = 1.0 }
+}
+
+test "a draw that can't be compared ends the drawing, and counts once as skipped" {
+  lucky = each(0..3)
+  relations = [Relation.random("fill", :keeps, fill_if_lucky(_, _, lucky))]
+  report = check(relations, [broken], _ => 0, one_step)
+  expect report.tallies[0]
+    == if lucky == 0 {
+      Tally { name: "fill", passed: 1 }
+    } else {
+      Tally { name: "fill", unclear: 1 }
+    }
+}
+
+data ProbeFirst { probe: Hidden<F64>, count: Int }
+data ProbeLast { count: Int, probe: Hidden<F64> }
 
 fn bump_first(edit sensor: ProbeFirst) { sensor.count += 1 }
 fn bump_last(edit sensor: ProbeLast) { sensor.count += 1 }
@@ -53,10 +160,7 @@ fn part_of(kind: Kind) -> Part {
 }
 
 data Row { first: Part, middle: Part, last: Part }
-type Lent { parts: [Part; 3] }
 type Nested = last(Part) | more(Part, Nested)
-
-Lent is Compared { may read }
 
 // Takes one step from the parts `from` to the parts `to`, in an input that `arrange` makes of them.
 fn arranged_tally<Input: Owned + Copy + Compared>(
@@ -94,7 +198,7 @@ test "a step is run just when a part that can be compared has changed, wherever 
   }
 
   expect arranged_tally(from, to, (first, middle, last) => Row { first, middle, last }) == expected
-  expect arranged_tally(from, to, (a, b, c) => Lent { parts: [a, b, c] }) == expected
+  expect arranged_tally(from, to, (a, b, c) => Lent([a, b, c])) == expected
   expect arranged_tally(from, to, (a, b, c) => Nested.more(a, :more(b, :last(c)))) == expected
   expect arranged_tally(from, to, (a, b, c) => (some(a), Box.of((b, c)))) == expected
   expect arranged_tally(from, to, (a, b, c) => [a, b, c].list()) == expected
@@ -104,13 +208,13 @@ test "a step is run just when a part that can be compared has changed, wherever 
   expect arranged_tally(from, to, (a, b, c) => (a, Frozen.of((Frozen.of(b), c)))) == expected
 }
 
-fn add_probe(edit probes: List<Probe>) { probes.push(broken) }
+fn add_probe(edit probes: List<Hidden<F64>>) { probes.push(broken) }
 
 test "a new size or a new order of keys is a change, even if every item is hidden" {
   grown = check([Relation("add", :keeps, add_probe)], [[broken].list()], _ => 0, one_step)
   expect grown.verdict() == :passed
 
-  probes = Map<Int, Probe>.of_pairs([(1, broken), (2, broken)])
+  probes = Map<Int, Hidden<F64>>.of_pairs([(1, broken), (2, broken)])
   expect check([reordering()], [probes], _ => 0).verdict() == :passed
 }
 
@@ -123,7 +227,7 @@ test "steps that undo each other beside a hidden NaN aren't a pass" {
 }
 
 // This is the same whatever its `revision`.
-data Draft { probe: Probe, revision: Int }
+data Draft { probe: Hidden<F64>, revision: Int }
 
 Draft is Compared {
   fn is_same_as(self, other: Self) -> Bool { Compared.is_same_as(@probe, other.probe) }
@@ -131,8 +235,8 @@ Draft is Compared {
 
 test "a type's own `is_same_as` decides for it, and a change beside it is still run" {
   (reading, count) = (each(1.0, nan), each(0, 1))
-  input = (Draft { probe: Probe { reading }, revision: 1 }, 0)
-  target = (Draft { probe: Probe { reading }, revision: 2 }, count)
+  input = (Draft { probe: Hidden(reading), revision: 1 }, 0)
+  target = (Draft { probe: Hidden(reading), revision: 2 }, count)
   tally = tally_of(input, target)
   expect tally.passed == count and tally.unclear == if reading.is_nan() { 1 - count } else { 0 }
 }

@@ -1,6 +1,6 @@
 // Inputs that share a Frozen value.
 import metamorphic { ChainCounts, Compared, Options, Ratio, Relation, Tally, check }
-import ./helpers { leave_alone, one_step, reverse_entries, tally_of }
+import ./helpers { Hidden, Lent, leave_alone, one_step, reverse_entries, tally_of }
 
 type Part = bolt(Int) | pair(Int, Frozen<Part>, Frozen<Part>)
 
@@ -46,11 +46,6 @@ fn expect_never_read<Shared: Owned + Copy + Compared>(take shared: Shared) {
   expect report.tallies[1] == Tally { name: "idle", unchanged: 3 }
 }
 
-type Lent<Field: Owned> { field: Field }
-type Hidden<Field: Owned> { field: Field }
-
-Lent<Field: Owned + Compared> is Compared { may read }
-
 test "a shared value that no step touches isn't read, wherever it stands" {
   part = part_of(levels)
   expect_never_read(part)
@@ -62,8 +57,8 @@ test "a shared value that no step touches isn't read, wherever it stands" {
   expect_never_read(Deque.of([part]))
   expect_never_read(Map.of_pairs([(1, part)]))
   expect_never_read(Box.of(part))
-  expect_never_read(Lent { field: part })
-  expect_never_read(Hidden { field: part })
+  expect_never_read(Lent(part))
+  expect_never_read(Hidden(part))
   expect_never_read(Frozen.of((1.5, part)))
 }
 
@@ -90,7 +85,7 @@ test "nor is it read if it holds text, lists, records and the like" {
   expect_never_read(tree_of(([1, 2], [3].list(), some(4), Box.of(5))))
   expect_never_read(tree_of(Version { major: 1, minor: 2 }))
   expect_never_read(tree_of(Label { text: "town" }))
-  expect_never_read(tree_of((Lent { field: 1 }, Hidden { field: 2 })))
+  expect_never_read(tree_of((Lent(1), Hidden(2))))
 }
 
 fn bump<Shared: Owned>(edit input: Counted<Shared>) { input.count += 1 }
@@ -146,14 +141,14 @@ test "a step that freezes a value anew doesn't have the shared values inside it 
   expect_inner_not_read([part].list())
   expect_inner_not_read(Deque.of([part]))
   expect_inner_not_read(Box.of(part))
-  expect_inner_not_read((Hidden { field: 1.5 }, some(part)))
+  expect_inner_not_read((Hidden(1.5), some(part)))
 }
 
 // The value is only reached through a type that holds itself.
 type Nest<Value: Owned> = outer(Frozen<Nest<Value>>) | inner(List<Lent<[Box<Value>?; 1]>>)
 
 fn nested<Value: Owned>(take value: Value) -> Frozen<Nest<Value>> {
-  inner = Nest<Value>.inner([Lent { field: [some(Box.of(value))] }])
+  inner = Nest<Value>.inner([Lent([some(Box.of(value))])])
   Frozen.of(Nest<Value>.outer(Frozen.of(inner)))
 }
 
@@ -180,7 +175,7 @@ Loose is Equal {
 Loose is Compared { may read }
 
 Strict is Compared {
-  fn is_same_as(self, other: Self) -> Bool { @hidden.field.keys() == other.hidden.field.keys() }
+  fn is_same_as(self, other: Self) -> Bool { @hidden.value().keys() == other.hidden.value().keys() }
 }
 
 Cached is Compared { skip cache }
@@ -200,11 +195,11 @@ test "freezing a value never changes whether a step is run" {
   expect_same_when_frozen(picks, map_of)
   expect_same_when_frozen(picks, pick => Set.of(orders[pick]))
   expect_same_when_frozen(picks, pick => Deque.of([map_of(pick)]))
-  expect_same_when_frozen(picks, pick => Hidden { field: map_of(pick) })
-  expect_same_when_frozen(picks, pick => (Hidden { field: numbers[pick / 2] }, pick % 2))
+  expect_same_when_frozen(picks, pick => Hidden(map_of(pick)))
+  expect_same_when_frozen(picks, pick => (Hidden(numbers[pick / 2]), pick % 2))
   expect_same_when_frozen(picks, pick => Loose { kept: pick / 2, ignored: pick % 2 })
-  expect_same_when_frozen(picks, pick => Strict { hidden: Hidden { field: map_of(pick) } })
+  expect_same_when_frozen(picks, pick => Strict { hidden: Hidden(map_of(pick)) })
   expect_same_when_frozen(picks, pick => Cached { kept: pick / 2, cache: pick % 2 })
-  expect_same_when_frozen(picks, pick => (Lent { field: 1 }, Lent { field: map_of(pick) }))
+  expect_same_when_frozen(picks, pick => (Lent(1), Lent(map_of(pick))))
   expect_same_when_frozen(picks, pick => ((1, some(1)), (1, some(map_of(pick)))))
 }
