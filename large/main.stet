@@ -1,5 +1,5 @@
 // Runs the package on large inputs. Each case has to give the right report within 10 s.
-import metamorphic { Cutter, Options, Ratio, Relation, Tolerance, check }
+import metamorphic { Compared, Cutter, Options, Ratio, Relation, Tolerance, check }
 import random { Rng }
 
 data Trip { roads: Frozen<List<List<Int>>>, town: Int, toll: Int }
@@ -14,15 +14,21 @@ fn trips_on_a_shared_map() -> Text {
   check(relations, trips, cost).text_with(_ => "", _ => "")
 }
 
-data Journey { maps: Set<Frozen<List<Text>>>, toll: Int }
+data Journey<Maps: Owned> { maps: Maps, toll: Int }
 
-fn pay_a_cent(edit journey: Journey) { journey.toll += 1 }
+fn pay_a_cent<Maps: Owned>(edit journey: Journey<Maps>) { journey.toll += 1 }
+fn town_names() -> Frozen<List<Text>> { Frozen.of(List.filled_by(1_000_000, town => "{town}")) }
 
-fn journeys_with_a_shared_key() -> Text {
-  maps = Set.of([Frozen.of(List.filled_by(1_000_000, town => "{town}"))])
-  journeys = List.filled_by(5000, toll => Journey { maps, toll })
-  check([Relation("pay", :raises, pay_a_cent)], journeys, journey => journey.toll)
-    .text_with(_ => "", _ => "")
+fn journeys_sharing<Maps: Owned + Copy + Compared>(maps: Maps, options: Options) -> Text {
+  journeys = List.filled_by(5000, toll => Journey<Maps> { maps, toll })
+  relations = [Relation<Journey<Maps>>("pay", :raises, pay_a_cent)]
+  check(relations, journeys, journey => journey.toll, options).text_with(_ => "", _ => "")
+}
+
+fn shared_key_of_a_set() -> Text { journeys_sharing(Set.of([town_names()]), Options {}) }
+
+fn shared_key_of_a_map() -> Text {
+  journeys_sharing(Map.of_pairs([(town_names(), 0)]), Options { max_steps: 1 })
 }
 
 fn one_to(last: Size) -> List<Int> { List.filled_by(last, at => at + 1) }
@@ -92,7 +98,8 @@ fn run_case(name: Str, expected: Str, run: fn() -> Text) {
 
 fn main() {
   run_case("a shared map", "PASSED: 15,500 chains passed.", trips_on_a_shared_map)
-  run_case("a shared key", "PASSED: 15,000 chains passed.", journeys_with_a_shared_key)
+  run_case("a Set's shared key", "PASSED: 15,000 chains passed.", shared_key_of_a_set)
+  run_case("a Map's shared key", "PASSED: 5,000 chains passed.", shared_key_of_a_map)
   run_case("a history", "shrunk: items 20,000 to 15,000, stopped at the limit\n", history_of_moves)
   run_case("even teams", "shrunk: a 10,000 to 2, b 10,000 to 1\n", even_teams)
   run_case(

@@ -69,6 +69,18 @@ test "the tolerance is for each output, so a drift is caught over two steps" {
   expect failure.promise.factor == Ratio(1) and failure.promise.amount == Ratio(20)
 }
 
+fn add_a_tenth(edit number: F64) { number += 0.1 }
+
+test "the float 0.1 isn't exactly a tenth, so adding it needs a tolerance" {
+  relations = [Relation("more", :adds(Ratio(1, 10)), add_a_tenth)]
+  exact = check(relations, [0.0], number => number, one_step)
+  expect exact.chains == ChainCounts { failed: 1 }
+  expect (exact.failures[0].before.output, exact.failures[0].after.output) == (0.0, 0.1)
+
+  options = Options { ..one_step, tolerance: Tolerance { absolute: 1e-9 } }
+  expect "{check(relations, [0.0], number => number, options)}" == "PASSED: 1 chain passed."
+}
+
 test "an infinite output plus any amount is that same infinity" {
   after = each(F64.infinity(), -F64.infinity(), 7.0, 0.0 / 0.0)
   report =

@@ -1,7 +1,7 @@
 // Which transformations count as having changed their input. Hidden NaNs are in hidden_nan.tests.
-import metamorphic { ChainCounts, Compared, Options, Ratio, Relation, Tally, check }
-import ./helpers { FloatPick, Lent, float_reversal, nan, odd_floats, one_step, reordering, set_to }
-import ./helpers { total_to_first_gap }
+import metamorphic { ChainCounts, Compared, Relation, Tally, check }
+import ./helpers { FloatPick, Lent, float_reversal, nan, odd_floats, one_step, reordering }
+import ./helpers { reverse_entries, set_to, total_to_first_gap }
 
 test "a bug that only an input with a NaN shows is caught" {
   inputs: List<List<F64>> = [[1.0, 2.0], [1.0, nan, 5.0]]
@@ -127,4 +127,41 @@ test "a record that lends its private fields is compared by them" {
   inputs = [Lent([nan].list()), Lent([1.0, nan, 5.0].list())]
   report = check(relations, inputs, series => total_to_first_gap(series.value()))
   expect report.tallies == [Tally { name: "reverse", failed: 3, unchanged: 1 }]
+}
+
+type Form { incomes: Map<Text, Int>, notes: List<Int> }
+
+fn reorder(edit form: Form) {
+  reverse_entries(edit form.incomes)
+  form.notes.reverse()
+}
+
+type LentForm { incomes: Map<Text, Int>, notes: List<Int> }
+
+LentForm is Compared { may read }
+
+fn reorder_lent(edit form: LentForm) {
+  reverse_entries(edit form.incomes)
+  form.notes.reverse()
+}
+
+test "a private Map's new order is only a change if its record lends its fields" {
+  forms = [
+    Form { incomes: Map.of_pairs([("wages", 900), ("interest", 30)]), notes: [] },
+    Form { incomes: Map.of_pairs([("wages", 900)]), notes: [1, 2] },
+  ]
+
+  report =
+    check([Relation("reorder", :keeps, reorder)], forms, form => taxable(form.incomes), one_step)
+  expect report.text_with(_ => "", _ => "") == "PASSED: 1 chain passed."
+
+  lent = check(
+    [Relation("reorder", :keeps, reorder_lent)],
+    forms.map(form => LentForm { incomes: form.incomes, notes: form.notes }),
+    form => taxable(form.incomes),
+    one_step,
+  )
+
+  expect lent.chains == ChainCounts { passed: 1, failed: 1 }
+  expect lent.failures.map(failure => (failure.before.output, failure.after.output)) == [(830, 900)]
 }

@@ -1,7 +1,6 @@
 // These tests see the package as its users do.
 import metamorphic { Amount, ChainCounts, Options, Ratio, Relation, Sample, Tally, Tolerance }
 import metamorphic { check, check_by }
-import random { Rng }
 import ./helpers { append, multiply, one_step, reversal, shuffling }
 
 fn drop_zeros(edit numbers: List<Int>) { numbers.retain(number => number != 0) }

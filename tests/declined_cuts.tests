@@ -1,7 +1,8 @@
 // Shrinking with ways that only accept a few cuts at a time. A declined cut uses no call, so
 // nothing but a test's time limit can tell how many were asked for.
 import metamorphic { Cutter, Options, Relation, check }
-import ./helpers { count_items, one_to, only_shrunk, reversal }
+import ./helpers { Teams, count_items, count_team, one_to, only_shrunk, reversal }
+import ./helpers { reverse_first_team }
 
 const no_limit = Options { max_steps: 1, max_shrink_calls: Int.max_value() }
 
@@ -127,11 +128,6 @@ test "a declined cut doesn't put short runs before long ones" {
   expect sizes[..5] == [64, 48, 32, 24, 16]
 }
 
-type Teams = [List<Int>; 2]
-
-fn reverse_first(edit teams: Teams) { teams[0].reverse() }
-fn count_team(teams: Teams, team: Int) -> Int { teams[team].size }
-
 fn remove_evenly(edit teams: Teams, start: Int, end: Int, team: Int) {
   if teams[team].size - (end - start) < teams[1 - team].size - 1 { return }
   teams[team].remove_range(start, end)
@@ -139,7 +135,7 @@ fn remove_evenly(edit teams: Teams, start: Int, end: Int, team: Int) {
 
 test "ways that wait for each other go on past the pieces that matter" {
   report = check(
-    [Relation("reverse", :keeps, reverse_first)],
+    [Relation("reverse", :keeps, reverse_first_team)],
     [[one_to(600), one_to(600)]],
     teams => if teams[0].count(number => number % 10 == 0) == 60 { teams[0][0] } else { 0 },
     Options { max_steps: 1, max_shrink_calls: 3000 },

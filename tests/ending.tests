@@ -1,5 +1,5 @@
 // Ending a test whose inputs or outputs don't print, or are too long to read.
-import metamorphic { Amount, NotPassed, Options, Relation, Report, Tally, Verdict, check, check_by }
+import metamorphic { Amount, NotPassed, Relation, Report, Tally, Verdict, check, check_by }
 import ./helpers { one_step, one_to, reversal }
 
 fn first_item_report(input: List<Int>) -> Report<List<Int>, Int?> {

@@ -1,6 +1,5 @@
 // Only the first failures are kept.
 import metamorphic { Options, Relation, Report, Tolerance, check }
-import random { Rng }
 import ./helpers { append, leave_alone, one_to, shuffling }
 
 test "one drift gives 100 failures, and a count of the rest" {

@@ -79,6 +79,12 @@ pub fn count_items(numbers: List<Int>) -> Int { numbers.size }
 fn remove_items(edit numbers: List<Int>, start: Int, end: Int) { numbers.remove_range(start, end) }
 pub fn items() -> Cutter<List<Int>> { Cutter("items", count_items, remove_items) }
 
+// An input with two lists, for tests that need two ways to cut.
+pub type Teams = [List<Int>; 2]
+
+pub fn reverse_first_team(edit teams: Teams) { teams[0].reverse() }
+pub fn count_team(teams: Teams, team: Int) -> Int { teams[team].size }
+
 pub fn only_shrunk<Input: Owned + Copy, Output: Owned + Copy>(
   report: Report<Input, Output>,
 ) -> Shrunk<Input, Output> {

@@ -119,10 +119,10 @@ data ProbeLast { count: Int, probe: Hidden<F64> }
 fn bump_first(edit sensor: ProbeFirst) { sensor.count += 1 }
 fn bump_last(edit sensor: ProbeLast) { sensor.count += 1 }
 
-fn expect_bump_is_run<Sensor: Owned + Copy + Compared>(
-  sensor: Sensor,
-  take bump: fn(edit Sensor),
-  count_of: fn(Sensor) -> Int,
+fn expect_bump_is_run<Input: Owned + Copy + Compared>(
+  sensor: Input,
+  take bump: fn(edit Input),
+  count_of: fn(Input) -> Int,
 ) {
   relations = [Relation("bump", :raises, bump)]
   wrong = check(relations, [sensor], each => -count_of(each), one_step)
@@ -132,7 +132,7 @@ fn expect_bump_is_run<Sensor: Owned + Copy + Compared>(
   right = check(relations, [sensor], count_of, one_step)
   expect right.text_with(_ => "", _ => "") == "PASSED: 1 chain passed."
 
-  idle = check([Relation<Sensor>("idle", :keeps, leave_alone)], [sensor], count_of, one_step)
+  idle = check([Relation<Input>("idle", :keeps, leave_alone)], [sensor], count_of, one_step)
   expect idle.verdict() == :incomplete and idle.tallies == [Tally { name: "idle", unclear: 1 }]
 }
 
@@ -142,6 +142,18 @@ test "a change after a hidden NaN is run" {
 
 test "a change before a hidden NaN is run" {
   expect_bump_is_run(ProbeLast { count: 1, probe: broken }, bump_last, sensor => sensor.count)
+}
+
+type Sensor { reading: F64, pub count: Int }
+
+fn bump_count(edit sensor: Sensor) { sensor.count += 1 }
+
+test "a public field is hidden too, if it's in the same record as a private NaN" {
+  relations = [Relation("bump", :raises, bump_count)]
+  report = check(relations, [Sensor { reading: nan, count: 1 }], sensor => -sensor.count, one_step)
+  text = report.text_with(_ => "", _ => "")
+  expect text.starts_with("INCOMPLETE: 0 chains passed.\n\nNever applied:\n  bump\n\n")
+  expect text.ends_with("Steps of these were skipped:\n  bump")
 }
 
 type Small = Int where 0 <= it <= 1

@@ -1,5 +1,5 @@
 // Inputs that share a Frozen value.
-import metamorphic { ChainCounts, Compared, Options, Ratio, Relation, Tally, check }
+import metamorphic { ChainCounts, Compared, Ratio, Relation, Tally, check }
 import ./helpers { Hidden, Lent, leave_alone, one_step, reverse_entries, tally_of }
 
 type Part = bolt(Int) | pair(Int, Frozen<Part>, Frozen<Part>)

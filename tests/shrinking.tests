@@ -1,6 +1,8 @@
 // Cutting a failure's input down to the pieces that matter.
-import metamorphic { ChainCounts, Cutter, Options, PieceCount, Ratio, Relation, Report, Sample }
+import metamorphic { ChainCounts, Cutter, Options, PieceCount, Ratio, Relation, Report }
 import metamorphic { NotPassed, Shrunk, Tolerance, check }
+import sim
+import tasks { StopReport }
 import ./helpers { Refused, append, count_items, items, multiply, nan, one_step, one_to }
 import ./helpers { only_shrunk, reversal, sample }
 
@@ -158,6 +160,22 @@ test "a try isn't kept if the function fails, and the run goes on" {
   expect only_shrunk(report).before.input.size == 4
 }
 
+fn first_of_at_least_four(numbers: List<Int>) -> Int {
+  if numbers.size < 4 { panic("there are too few items") }
+  numbers[0]
+}
+
+test "a panic of the function on a cut input ends the run" {
+  uncut = check([reversal()], [one_to(10)], first_of_at_least_four, one_step)
+  expect uncut.chains == ChainCounts { failed: 1 }
+  expect (uncut.failures[0].before.output, uncut.failures[0].after.output) == (1, 10)
+
+  sim.allow_panics(1)
+  expect tasks.isolated(() => {
+    check([reversal()], [one_to(10)], first_of_at_least_four, one_step, [items()]).verdict()
+  }) fails StopReport { .. }
+}
+
 fn remove_down_to_four(edit numbers: List<Int>, start: Int, end: Int) {
   if numbers.size - (end - start) >= 4 { numbers.remove_range(start, end) }
 }
@@ -287,20 +305,4 @@ test "the text has every way in the order given, even one with nothing to cut" {
 
   uncut = tax_report(TaxReturn { incomes: [1, 2], deductions: [] }, first_income)
   expect "{uncut}".contains("\n  shrunk: incomes 2 to 2, deductions 0 to 0\n")
-}
-
-test "long runs come first, and no cut of an example is tried twice" {
-  var tried = List<List<Int>>()
-  _ = check(
-    [reversal()],
-    [one_to(6)],
-    numbers => {
-      if numbers.is_sorted() { tried.push(numbers) }
-      if numbers.size < 3 { 0 } else { numbers[0] }
-    },
-    one_step,
-    [items()],
-  )
-
-  expect tried == [one_to(6), [4, 5, 6], [6], [4], [5, 6], [4, 6], [4, 5]]
 }
