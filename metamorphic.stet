@@ -89,7 +89,7 @@ pub fn check_by<Input: Owned + Copy + Compared, Output: Owned + Copy, E>(
 
   var run = Walk<Input, Output>.new(copy relations, Slack(options.tolerance), options.max_failures)
   for index, input in inputs {
-    invariant run.is_consistent() and run.max_failures == options.max_failures
+    invariant run.is_consistent() and run.failures.limit == options.max_failures
 
     rng = random.stream(options.seed, index)
     var chain = run.start(index, input, rng, each => measured(function(each), measure))

@@ -3,17 +3,11 @@ import random { Rng }
 import ./amount { Amount, Slack, Span }
 import ./compared { Compared }
 import ./cutter { Cutter }
+import ./failures { Example }
 import ./model { is_broken }
 import ./relation { Relation }
 import ./report { PieceCount, Sample, Shrunk }
 import ./trail { Trail }
-
-// The two ends of a failure, and for each step, a generator that repeats its random choices.
-internal data Example<Input: Owned, Output: Owned> {
-  before: Sample<Input, Output>,
-  after: Sample<Input, Output>,
-  choices: List<Rng>,
-}
 
 // What a try has to break, and how it's judged.
 internal data Target<Input: Owned> {
@@ -61,7 +55,10 @@ type Outcome = kept | declined | rejected
 type Shrinker<Input: Owned + Copy + Compared, Output: Owned + Copy> {
   target: Target<Input>,
   cutters: List<Cutter<Input>>,
-  latest: Example<Input, Output>,
+  // The two ends of the latest example, and the random choices that led from one to the other.
+  before: Sample<Input, Output>,
+  after: Sample<Input, Output>,
+  choices: List<Rng>,
   // Each way's count for the latest example's first input. A way is an index into `cutters`.
   counts: List<Size>,
   // The ways in which every single piece of the latest example has been tried or declined.
@@ -73,7 +70,7 @@ type Shrinker<Input: Owned + Copy + Compared, Output: Owned + Copy> {
   calls_left: Int,
   rng: Rng,
 }
-  claim @counts == count_pieces(@cutters, @latest.before.input)
+  claim @counts == count_pieces(@cutters, @before.input)
 
 // Whether the latest example is the earlier one, or a failure of the same steps with fewer pieces.
 spec fn Shrinker.follows(
@@ -83,9 +80,10 @@ spec fn Shrinker.follows(
 ) -> Bool {
   identical(@target, earlier.target)
     and identical(@cutters, earlier.cutters)
-    and ((identical(@latest, earlier.latest) and @counts == earlier.counts)
-      or (@counts.sum() < earlier.counts.sum()
-        and @target.is_broken_by(@latest.before, @latest.after, call)))
+    and ((identical(@before, earlier.before)
+        and identical(@after, earlier.after)
+        and @counts == earlier.counts)
+      or (@counts.sum() < earlier.counts.sum() and @target.is_broken_by(@before, @after, call)))
 }
 
 type OutOfCalls {}
@@ -100,17 +98,29 @@ internal fn shrink<Input: Owned + Copy + Compared, Output: Owned + Copy>(
   call: fn(Input) -> (Output, Amount)?,
 ) -> Shrunk<Input, Output> {
   claim terminates
-  claim result.pieces.map(way => way.original) == count_pieces(cutters, original.before.input)
+  claim result.pieces.map(way => way.original)
+    == count_pieces(cutters, original.failure.before.input)
   claim result.pieces.map(way => way.shrunk) == count_pieces(cutters, result.before.input)
 
   // The result is the original example, or one with fewer pieces that really breaks the promise.
-  claim (identical(result.before, original.before) and identical(result.after, original.after))
+  claim (identical(result.before, original.failure.before)
+      and identical(result.after, original.failure.after))
     or (target.is_broken_by(result.before, result.after, call)
       and count_pieces(cutters, result.before.input).sum()
-        < count_pieces(cutters, original.before.input).sum())
+        < count_pieces(cutters, original.failure.before.input).sum())
 
-  counts = count_pieces(cutters, original.before.input)
-  var shrinker = Shrinker { target, cutters, latest: original, counts, calls_left: max_calls, rng }
+  counts = count_pieces(cutters, original.failure.before.input)
+  var shrinker = Shrinker {
+    target,
+    cutters,
+    before: original.failure.before,
+    after: original.failure.after,
+    choices: original.choices,
+    counts,
+    calls_left: max_calls,
+    rng,
+  }
+
   var is_stopped_at_limit = false
   shrinker.run(call) catch OutOfCalls(_) { is_stopped_at_limit = true }
 
@@ -118,12 +128,7 @@ internal fn shrink<Input: Owned + Copy + Compared, Output: Owned + Copy>(
     PieceCount { name: cutters[way].name, original: counts[way], shrunk: shrinker.counts[way] }
   })
 
-  Shrunk {
-    before: shrinker.latest.before,
-    after: shrinker.latest.after,
-    pieces,
-    is_stopped_at_limit,
-  }
+  Shrunk { before: shrinker.before, after: shrinker.after, pieces, is_stopped_at_limit }
 }
 
 fn count_pieces<Input: Owned>(cutters: [Cutter<Input>], input: Input) -> List<Size> {
@@ -248,13 +253,16 @@ fn Shrinker.cut(edit self, wanted: Cut, call: fn(Input) -> (Output, Amount)?) ->
   cut = Cut { ..wanted, start: min(wanted.start, @counts[wanted.way] - wanted.length) }
   if @rejected.has(cut) { return :rejected }
 
-  input = @cutters[cut.way].without(@latest.before.input, cut.start, cut.start + cut.length)
+  input = @cutters[cut.way].without(@before.input, cut.start, cut.start + cut.length)
   counts = count_pieces(@cutters, input)
   if counts.sum() >= @counts.sum() { return :declined }
 
   @rejected.add(cut)  // Keeping the cut clears this again.
   (first, span) = @sample(input, call) else return :rejected
-  @latest = @find_failure(first, span, call) else return :rejected
+  (last, choices) = @find_failure(first, span, call) else return :rejected
+  @before = first
+  @after = last
+  @choices = choices
   @counts = counts
   @finished.clear()
   @rejected.clear()
@@ -289,20 +297,18 @@ fn Shrinker.find_failure(
   first: Sample<Input, Output>,
   first_span: Span,
   call: fn(Input) -> (Output, Amount)?,
-) -> Example<Input, Output>? fails OutOfCalls {
+) -> (Sample<Input, Output>, List<Rng>)? fails OutOfCalls {
   proved require @target.gives(first, first_span, call)
 
   claim identical(self, Shrinker { ..old self, calls_left: @calls_left, rng: @rng })
-  claim if succeeds and result is some(example) {
-    identical(example.before, first) and @target.is_broken_by(first, example.after, call)
-  }
+  claim if succeeds and result is some((last, _)) { @target.is_broken_by(first, last, call) }
 
-  if @try_steps(first, first_span, @latest.choices, call) is some(example) { return example }
+  if @try_steps(first, first_span, @choices, call) is some(found) { return found }
   if not @target.steps.any(step => step.is_random()) { return none }
 
   for _ in 0..max_fresh_tries {
     fresh = List.filled_by(@target.steps.size, _ => random.new(@rng.next()))
-    if @try_steps(first, first_span, fresh, call) is some(example) { return example }
+    if @try_steps(first, first_span, fresh, call) is some(found) { return found }
   }
 
   none
@@ -315,13 +321,11 @@ fn Shrinker.try_steps(
   first_span: Span,
   take choices: List<Rng>,
   call: fn(Input) -> (Output, Amount)?,
-) -> Example<Input, Output>? fails OutOfCalls {
+) -> (Sample<Input, Output>, List<Rng>)? fails OutOfCalls {
   proved require @target.gives(first, first_span, call)
 
   claim identical(self, Shrinker { ..old self, calls_left: @calls_left })
-  claim if succeeds and result is some(example) {
-    identical(example.before, first) and @target.is_broken_by(first, example.after, call)
-  }
+  claim if succeeds and result is some((last, _)) { @target.is_broken_by(first, last, call) }
 
   var last = first, trail = Trail(first_span)
   for at in 0..@target.steps.size {
@@ -334,7 +338,7 @@ fn Shrinker.try_steps(
     last = next
     if trail.push(@target.steps[at].effect, span) is :broken(found) {
       if found.start > 0 or at + 1 < @target.steps.size { return none }
-      return Example { before: first, after: last, choices }
+      return (last, choices)
     }
   }
 

@@ -1,12 +1,13 @@
-// Runs the function under test along chains, and keeps the results.
+// Runs the function under test along chains, and counts the results.
 import random { Rng }
 import ./amount { Amount, Slack }
 import ./compared { Compared, compare }
 import ./cutter { Cutter }
+import ./failures { Example, Failures }
 import ./model { is_broken, is_mixed, makes_claim }
 import ./relation { Relation }
 import ./report { ChainCounts, Failure, Report, Sample, Step, Tally }
-import ./shrink { Example, Target, shrink }
+import ./shrink { Target, shrink }
 import ./trail { Break, Finding, Trail }
 
 // The chain that's being run from one of the user's inputs. `path` has the index of each step's
@@ -19,6 +20,15 @@ internal type Chain<Input: Owned, Output: Owned> {
   samples: List<Sample<Input, Output>>,
   trail: Trail,
   rng: Rng,
+}
+
+// Whether the chain's steps, calls and judged effects line up.
+spec fn Chain.follows(self, relations: [Relation<Input>]) -> Bool {
+  @samples.size == @path.size + 1
+    and @trail.effects.size == @path.size
+    and every at, index in @path {
+      0 <= index < relations.size and identical(@trail.effects[at], relations[index].effect)
+    }
 }
 
 // Whether comparing the chain's two ends says anything about the function.
@@ -39,41 +49,12 @@ fn Chain.rewind(edit self, steps: Size) {
   @trail.rewind(steps)
 }
 
-// A failure, with what shrinking needs to know about its example.
-type Recorded<Input: Owned, Output: Owned> {
-  failure: Failure<Input, Output>,
-  choices: List<Rng>,
-  has_undefined: Bool,
-}
-
-// A report lists failures in this order. `seen_at` is a position in a Walk's `seen`.
-data Rank { steps: Int, seen_at: Int }
-
-Rank is Ordered
-
-fn is_later(a: Rank, b: Rank) -> Bool { a > b }
-
 internal type Walk<Input: Owned + Copy + Compared, Output: Owned + Copy> {
   relations: List<Relation<Input>>,
   slack: Slack,
-  internal readonly max_failures: Int,
   tallies: List<Tally>,
   chains: ChainCounts = ChainCounts {},
-  // The key is the path of the failing part.
-  failures: Map<List<Int>, Recorded<Input, Output>> = Map(),
-  // The path of every failure, kept or not, in the order that they were first seen.
-  seen: Set<List<Int>> = Set(),
-  // The ranks of those that are kept, with the last on top.
-  ranks: Heap<Rank> = Heap(),
-}
-
-// Whether the chain's steps, calls and judged effects line up.
-spec fn Walk.follows(self, chain: Chain<Input, Output>) -> Bool {
-  chain.samples.size == chain.path.size + 1
-    and chain.trail.effects.size == chain.path.size
-    and every at, index in chain.path {
-      0 <= index < @relations.size and identical(chain.trail.effects[at], @relations[index].effect)
-    }
+  internal readonly failures: Failures<Input, Output>,
 }
 
 // Whether these are the steps along a path, in order.
@@ -88,16 +69,15 @@ spec fn Walk.names_steps(self, steps: [Step], path: [Int]) -> Bool {
 // Whether the results so far would make a consistent report.
 internal spec fn Walk.is_consistent(self) -> Bool {
   @chains.failed >= 0
-    and @max_failures >= 1
-    and @failures.size <= @max_failures
-    and (@seen.size == 0 or @failures.size > 0)
-    and (@failures.size > 0) == (@chains.failed > 0)
-    and every _, kept in @failures { kept.failure.is_about_its_steps() }
+    and (@failures.kept.size > 0) == (@chains.failed > 0)
+    and every _, kept in @failures.kept { kept.failure.is_about_its_steps() }
 }
 
 // What holds between one step and the next. If the chain has failed, that's been recorded.
 internal spec fn Walk.is_running(self, chain: Chain<Input, Output>) -> Bool {
-  @follows(chain) and @is_consistent() and (@failures.size > 0 or not chain.trail.has_failed())
+  chain.follows(@relations)
+    and @is_consistent()
+    and (@failures.kept.size > 0 or not chain.trail.has_failed())
 }
 
 internal fn Walk.new(
@@ -107,10 +87,10 @@ internal fn Walk.new(
 ) -> Walk<Input, Output> {
   proved require max_failures >= 1
 
-  claim result.is_consistent() and result.max_failures == max_failures
+  claim result.is_consistent() and result.failures.limit == max_failures
 
   tallies = relations.map(relation => Tally { name: relation.name })
-  Walk { relations, slack, max_failures, tallies }
+  Walk { relations, slack, tallies, failures: Failures(max_failures) }
 }
 
 // Returns a chain of no steps. Here and below, `call` runs the function and measures its output.
@@ -250,7 +230,7 @@ fn Walk.try_step<Input: Owned + Copy + Compared, Output: Owned + Copy, E>(
   chain.samples.push(Sample { input, output })
   finding = chain.trail.push(@relations[index].effect, @slack.around(amount))
 
-  if finding is :broken(found) { @record_within_limit(chain, found) }
+  if finding is :broken(found) { @record(chain, found) }
   if finding is :broken(found) and found.start == newest {
     @tallies[index].failed += 1
   } else {
@@ -270,88 +250,62 @@ fn Walk.try_step<Input: Owned + Copy + Compared, Output: Owned + Copy, E>(
   true
 }
 
-// Keeps the failures that rank first so far. One that's left out can't come back, since later ones
-// only push it further down, so each that's kept has been counted every time.
-fn Walk.record_within_limit(edit self, chain: Chain<Input, Output>, found: Break) {
-  proved require @follows(chain) and found.start < chain.path.size
+// Offers the failing part at the end of the chain to `failures`, which decides whether to keep it.
+fn Walk.record(edit self, chain: Chain<Input, Output>, found: Break) {
+  proved require chain.follows(@relations) and found.start < chain.path.size
   proved require found.promise.describes(chain.trail.effects[found.start..])
   proved require @is_consistent()
 
-  claim 0 < @failures.size <= @max_failures
-  claim every _, kept in @failures { kept.failure.is_about_its_steps() }
+  claim @failures.kept.size > 0 and @failures.limit == old @failures.limit
+  claim every _, kept in @failures.kept { kept.failure.is_about_its_steps() }
 
   // The limit has no say in what's counted.
-  claim identical(self, Walk { ..old self, failures: @failures, seen: @seen, ranks: @ranks })
-
-  part = chain.path[found.start..]
-  if not @seen.has(part) {
-    @seen.add(part)
-    @ranks.push(@rank_of(part), is_later)
-  } else if not @failures.has(part) {
-    return
-  }
-
-  @record(chain, found)
-  if @failures.size > @max_failures {
-    last = @ranks.pop(is_later) else panic("a failure that's kept has a rank")
-    _ = @failures.swap_remove(@seen.key_at(last.seen_at)) else panic("a rank is of a kept failure")
-  }
-}
-
-// One bug breaks many chains, so only one example is kept for each sequence of steps.
-fn Walk.record(edit self, chain: Chain<Input, Output>, found: Break) {
-  proved require @follows(chain) and found.start < chain.path.size
-  proved require found.promise.describes(chain.trail.effects[found.start..])
-  proved require every _, kept in @failures { kept.failure.is_about_its_steps() }
-
-  claim @failures.size > 0 and every _, kept in @failures { kept.failure.is_about_its_steps() }
   claim identical(self, Walk { ..old self, failures: @failures })
 
-  // The part has an example. It's this one, unless one with no longer a lead-up was already kept.
-  claim @failures.get(chain.path[found.start..])?.failure is some(kept)
-    and if (old @failures).get(chain.path[found.start..])?.failure is some(known)
+  // If the part is kept, this is its example, unless it already had one with no longer a lead-up.
+  claim if @failures.kept.get(chain.path[found.start..])?.failure is some(kept) {
+    if (old @failures).kept.get(chain.path[found.start..])?.failure is some(known)
         and known.lead_up.size <= found.start {
-          identical(kept, Failure { ..known, times: kept.times })
-        } else {
-          identical(kept.before, chain.samples[found.start])
-            and identical(kept.after, chain.samples[chain.path.size])
-            and kept.input_index == chain.input_index
-            and @names_steps(kept.lead_up, chain.path[..found.start])
-            and @names_steps(kept.steps, chain.path[found.start..])
-        }
-
-  claim every other, known in old @failures {
-    other == chain.path[found.start..] or identical(@failures.get(other), some(known))
+      identical(kept, Failure { ..known, times: kept.times })
+    } else {
+      identical(kept.before, chain.samples[found.start])
+        and identical(kept.after, chain.samples[chain.path.size])
+        and kept.input_index == chain.input_index
+        and @names_steps(kept.lead_up, chain.path[..found.start])
+        and @names_steps(kept.steps, chain.path[found.start..])
+    }
   }
 
-  part = copy chain.path[found.start..]
-  var times = 1
-  if edit @failures.get(part) is some(known) {
-    known.failure.times += 1
-    if known.failure.lead_up.size <= found.start { return }
-    times = known.failure.times
+  @failures.add(chain.path[found.start..], found.start, () => chain.example_of(found, @relations))
+}
+
+fn Chain.example_of<Input: Owned + Copy, Output: Owned + Copy>(
+  self,
+  found: Break,
+  relations: [Relation<Input>],
+) -> Example<Input, Output> {
+  claim if @follows(relations)
+      and found.start < @path.size
+      and found.promise.describes(@trail.effects[found.start..]) {
+    result.failure.is_about_its_steps()
   }
 
   failure = Failure {
-    before: chain.samples[found.start],
-    steps: @steps_of(part),
-    after: chain.samples[chain.path.size],
+    before: @samples[found.start],
+    steps: steps_along(@path[found.start..], relations),
+    after: @samples[@path.size],
     promise: found.promise,
-    input_index: chain.input_index,
-    lead_up: @steps_of(chain.path[..found.start]),
-    times,
+    input_index: @input_index,
+    lead_up: steps_along(@path[..found.start], relations),
+    times: 1,
   }
 
-  has_undefined = chain.trail.spans[found.start..].any(span => span.low is :undefined)
-  @failures[part] = Recorded { failure, choices: chain.choices[found.start..], has_undefined }
+  has_undefined = @trail.spans[found.start..].any(span => span.low is :undefined)
+  Example { failure, choices: @choices[found.start..], has_undefined }
 }
 
-fn Walk.rank_of(self, path: [Int]) -> Rank {
-  Rank { steps: path.size, seen_at: @seen.position(path) else panic("a failure has been seen") }
-}
-
-fn Walk.steps_of(self, path: [Int]) -> List<Step> {
-  path.map(index => Step { name: @relations[index].name, effect: @relations[index].effect })
+fn steps_along<Input: Owned>(path: [Int], relations: [Relation<Input>]) -> List<Step> {
+  path.map(index => Step { name: relations[index].name, effect: relations[index].effect })
 }
 
 // Gives each failure its shrunk example. Each gets its own copy of `rng`, so that none depends on
@@ -365,35 +319,23 @@ internal fn Walk.shrink_failures(
 ) {
   // Nothing that the run found or counted changes.
   claim identical(self, Walk { ..old self, failures: @failures })
-  claim @failures.keys() == (old @failures).keys()
-  claim every path, known in old @failures {
-    @failures.get(path)?.failure is some(now)
-      and now.shrunk is not none
-      and identical(now, Failure { ..known.failure, shrunk: now.shrunk })
-  }
+  claim @failures.has_only_been_shrunk_since(old @failures)
 
-  for path, edit kept in @failures {
-    original = Example {
-      before: kept.failure.before,
-      after: kept.failure.after,
-      choices: kept.choices,
-    }
-
+  @failures.shrink_each((path, example) => {
     steps = path.map(index => @relations[index])
-    target = Target { steps, slack: copy @slack, allows_undefined: kept.has_undefined }
-    kept.failure.shrunk = shrink(original, target, cutters, max_calls, rng, call)
-  }
+    target = Target { steps, slack: copy @slack, allows_undefined: example.has_undefined }
+    shrink(example, target, cutters, max_calls, rng, call)
+  })
 }
 
 internal fn Walk.finish(take self) -> Report<Input, Output> {
   proved require @is_consistent()
 
-  claim result.is_consistent() and result.failures.size <= old @max_failures
+  claim result.is_consistent() and result.failures.size <= old @failures.limit
 
-  paths = @failures.keys().sorted_by(path => @rank_of(path))
   Report {
-    failures: paths.map(path => @failures[path].failure),
-    failures_not_shown: @seen.size - @failures.size,
+    failures: @failures.in_order(),
+    failures_not_shown: @failures.left_out.size,
     tallies: @tallies,
     chains: @chains,
   }
