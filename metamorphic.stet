@@ -7,6 +7,7 @@ import random
 import ./amount { Slack }
 import ./compared
 import ./cutter
+import ./length
 import ./promise
 import ./ratio
 import ./relation
@@ -39,7 +40,7 @@ pub type Bound = promise.Bound
 pub type Tally = report.Tally
 pub type ChainCounts = report.ChainCounts
 
-pub type Length = Int where it >= 1
+pub type Length = length.Length
 
 pub data Options {
   // Every chain up to this length is run, so the work grows as relations.size to this power.

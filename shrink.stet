@@ -1,92 +1,13 @@
-// Cuts a failure's first input down, for as long as the same steps still fail from it.
+// Cuts a failure's first input down, for as long as the same steps still fail from it. This file
+// chooses which cut to try next, and judge.stet says whether it can be kept.
 import random { Rng }
-import ./amount { Amount, Slack, Span }
+import ./amount { Amount }
 import ./compared { Compared }
 import ./cutter { Cutter }
 import ./failures { Example }
-import ./model { is_broken }
-import ./relation { Relation }
-import ./report { PieceCount, Sample, Shrunk }
-import ./trail { Trail }
-
-// What a try has to break, and how it's judged.
-internal data Target<Input: Owned> {
-  steps: List<Relation<Input>>,
-  slack: Slack,
-  allows_undefined: Bool,
-}
-
-// Whether the function gives this sample, a try may have its output, and `span` is around that.
-spec fn Target.gives<Input: Owned, Output: Owned>(
-  self,
-  sample: Sample<Input, Output>,
-  span: Span,
-  call: fn(Input) -> (Output, Amount)?,
-) -> Bool {
-  call(sample.input) is some((output, amount))
-    and identical(output, sample.output)
-    and (@allows_undefined or amount is not :undefined)
-    and identical(span, @slack.around(amount))
-}
-
-// Whether the function gives these outputs for these inputs, and they break the steps' promise.
-spec fn Target.is_broken_by<Input: Owned, Output: Owned>(
-  self,
-  before: Sample<Input, Output>,
-  after: Sample<Input, Output>,
-  call: fn(Input) -> (Output, Amount)?,
-) -> Bool {
-  call(before.input) is some((first, from))
-    and identical(first, before.output)
-    and call(after.input) is some((last, to))
-    and identical(last, after.output)
-    and (@allows_undefined or (from is not :undefined and to is not :undefined))
-    and is_broken(@steps.map(step => step.effect), @slack.around(from), @slack.around(to))
-}
-
-// A run of one way's pieces. One that would reach past the last piece is moved back to end there.
-data Cut { way: Int, start: Size, length: Length }
-
-type Length = Int where it >= 1
-
-// A cut is rejected if the function was called for it, and no try could be kept.
-type Outcome = kept | declined | rejected
-
-type Shrinker<Input: Owned + Copy + Compared, Output: Owned + Copy> {
-  target: Target<Input>,
-  cutters: List<Cutter<Input>>,
-  // The two ends of the latest example, and the random choices that led from one to the other.
-  before: Sample<Input, Output>,
-  after: Sample<Input, Output>,
-  choices: List<Rng>,
-  // Each way's count for the latest example's first input. A way is an index into `cutters`.
-  counts: List<Size>,
-  // The ways in which every single piece of the latest example has been tried or declined.
-  finished: Set<Int> = Set(),
-  // The cuts of the latest example that were rejected.
-  rejected: Set<Cut> = Set(),
-  // The cuts beside the last one that was kept in each way, with the longest first.
-  nearby: List<Cut> = [],
-  calls_left: Int,
-  rng: Rng,
-}
-  claim @counts == count_pieces(@cutters, @before.input)
-
-// Whether the latest example is the earlier one, or a failure of the same steps with fewer pieces.
-spec fn Shrinker.follows(
-  self,
-  earlier: Shrinker<Input, Output>,
-  call: fn(Input) -> (Output, Amount)?,
-) -> Bool {
-  identical(@target, earlier.target)
-    and identical(@cutters, earlier.cutters)
-    and ((identical(@before, earlier.before)
-        and identical(@after, earlier.after)
-        and @counts == earlier.counts)
-      or (@counts.sum() < earlier.counts.sum() and @target.is_broken_by(@before, @after, call)))
-}
-
-type OutOfCalls {}
+import ./judge { Cut, Judge, OutOfCalls, Outcome, Target, count_pieces }
+import ./length { Length }
+import ./report { PieceCount, Shrunk }
 
 // Here and below, `call` runs the function and measures its output, or returns none if it fails.
 internal fn shrink<Input: Owned + Copy + Compared, Output: Owned + Copy>(
@@ -109,256 +30,219 @@ internal fn shrink<Input: Owned + Copy + Compared, Output: Owned + Copy>(
       and count_pieces(cutters, result.before.input).sum()
         < count_pieces(cutters, original.failure.before.input).sum())
 
-  counts = count_pieces(cutters, original.failure.before.input)
-  var shrinker = Shrinker {
-    target,
-    cutters,
-    before: original.failure.before,
-    after: original.failure.after,
-    choices: original.choices,
-    counts,
-    calls_left: max_calls,
-    rng,
-  }
-
+  var shrinker = Shrinker { judge: Judge(original, target, cutters, max_calls, rng) }
+  counts = copy shrinker.judge.counts
   var is_stopped_at_limit = false
   shrinker.run(call) catch OutOfCalls(_) { is_stopped_at_limit = true }
 
   pieces = List.filled_by(cutters.size, way => {
-    PieceCount { name: cutters[way].name, original: counts[way], shrunk: shrinker.counts[way] }
+    PieceCount { name: cutters[way].name, original: counts[way], shrunk: shrinker.count(way) }
   })
 
-  Shrunk { before: shrinker.before, after: shrinker.after, pieces, is_stopped_at_limit }
+  Shrunk { before: shrinker.judge.before, after: shrinker.judge.after, pieces, is_stopped_at_limit }
 }
 
-fn count_pieces<Input: Owned>(cutters: [Cutter<Input>], input: Input) -> List<Size> {
-  cutters.map(cutter => cutter.pieces_in(input))
+// What's remembered of earlier cuts, in order to choose the next.
+type Shrinker<Input: Owned + Copy + Compared, Output: Owned + Copy> {
+  judge: Judge<Input, Output>,
+  // The ways in which every single piece of the latest example has been tried or declined.
+  finished: Set<Int> = Set(),
+  // The cuts of the latest example that were rejected.
+  rejected: Set<Cut> = Set(),
+  // The spots beside the last cut that was kept in each way, with the longest first.
+  nearby: List<Spot> = [],
+}
+
+fn Shrinker.count(self, way: Int) -> Size { @judge.counts[way] }
+
+// Where to look for a run of some length. It only becomes a Cut when its turn comes, since a cut in
+// another way may change how many pieces its own way has until then.
+data Spot { way: Int, position: Size, length: Length }
+
+// Returns the run that starts at this spot, or the last run if too few of the pieces come after it.
+fn Spot.cut_among(self, count: Size) -> Cut {
+  proved require @length <= count
+
+  claim 0 <= result.start < result.end <= count
+
+  end = min(@position + @length, count)
+  Cut { way: @way, start: end - @length, end }
 }
 
 // A cut in one way can make room for cuts in another, so rounds go on until one keeps nothing.
 fn Shrinker.run(edit self, call: fn(Input) -> (Output, Amount)?) fails OutOfCalls {
-  claim @follows(old self, call)
+  claim @judge.has_only_shrunk_since(old @judge, call)
 
   loop {
-    decreases @counts.sum()
+    decreases @judge.counts.sum()
 
-    total = @counts.sum()
+    total = @judge.counts.sum()
     @run_round(call)
-    if @counts.sum() == total { return }
+    if @judge.counts.sum() == total { return }
   }
 }
 
-// Takes each unfinished way from runs of half its pieces down to single ones. The way with the
-// fewest runs to try goes next, so that one which gets nowhere doesn't use up the others' calls.
+// Takes each unfinished way from runs of half its pieces down to single ones.
 fn Shrinker.run_round(edit self, call: fn(Input) -> (Output, Amount)?) fails OutOfCalls {
-  claim @follows(old self, call)
+  claim @judge.has_only_shrunk_since(old @judge, call)
 
-  var lengths =
-    List.filled_by(@counts.size, way => if @finished.has(way) { 0 } else { half(@counts[way]) })
-  while @next_way(lengths) is some(way) {
-    decreases lengths.sum()
+  // The length of each way's next runs, or none if it has nothing left to try in this round.
+  var lengths = List.filled_by(@judge.counts.size, way => {
+    if @finished.has(way) { none } else { half(@count(way)) }
+  })
 
-    @cut_runs(way, lengths, call)
-    lengths[way] = if lengths[way] == 1 { 0 } else { half(min(lengths[way], @counts[way])) }
+  while @next_way(lengths) is some((way, length)) {
+    decreases lengths.sum(each => each else 0)
+
+    @cut_runs(way, length, lengths, call)
+    lengths[way] = if length == 1 { none } else { half(min(length, @count(way))) }
   }
 }
 
-fn half(length: Size) -> Size { length.ceil_div(2) }
+// Rounds up, so that it's only none if there are no pieces.
+fn half(pieces: Size) -> Length? { Length.of(pieces.ceil_div(2)) }
 
-// A way whose length is zero has nothing left to try in this round.
-fn Shrinker.next_way(self, lengths: [Size]) -> Int? {
-  waiting = List.filled_by(lengths.size, way => way).filter(way => lengths[way] > 0)
-  waiting.min_by(way => @counts[way].ceil_div(lengths[way]))
+// Returns the way with the fewest runs to try, and their length. That one goes next, so that a way
+// which gets nowhere doesn't use up the others' calls.
+fn Shrinker.next_way(self, lengths: [Length?]) -> (Int, Length)? {
+  claim if result is some((way, length)) { lengths.get(way) == some(some(length)) }
+
+  var waiting = List<(Int, Length)>()
+  for way, next in lengths {
+    if next is some(length) { waiting.push((way, length)) }
+  }
+
+  waiting.min_by(((way, length)) => @count(way).ceil_div(length))
 }
 
-// Goes around a way's pieces in runs of its length, until each run has been tried since the last
+// Goes around a way's pieces in runs of this length, until each run has been tried since the last
 // cut that was kept. One pass isn't enough, since a cut of random steps may just have been unlucky.
-fn Shrinker.cut_runs(edit self, way: Int, lengths: [Size], call: fn(Input) -> (Output, Amount)?)
-    fails OutOfCalls {
-  proved require lengths[way] >= 1
+fn Shrinker.cut_runs(
+  edit self,
+  way: Int,
+  length: Length,
+  lengths: [Length?],
+  call: fn(Input) -> (Output, Amount)?,
+) fails OutOfCalls {
+  claim @judge.has_only_shrunk_since(old @judge, call)
 
-  claim @follows(old self, call)
+  var position = 0, tried = 0, should_look_nearby = false
 
-  length = lengths[way]
-  var at = 0, tried = 0, has_looked_nearby = true
-  while tried < @counts[way] and (length == 1 or length < @counts[way]) {
-    decreases (@counts.sum(), @counts[way] - tried)
+  // A way is only asked to remove all of its pieces when one is left.
+  while tried < @count(way) and (length == 1 or length < @count(way)) {
+    decreases (@judge.counts.sum(), @count(way) - tried)
 
-    if at >= @counts[way] { at = 0 }
-    end = min(at + length, @counts[way])  // The last run may overlap the one before it.
-    total = @counts.sum()
-    match @cut(Cut { way, start: at, length }, call) {
-      :kept => has_looked_nearby = false
-      :declined if not has_looked_nearby => {
-        @cut_nearby(lengths, call)
-        has_looked_nearby = true
+    if position >= @count(way) { position = 0 }
+    cut = Spot { way, position, length }.cut_among(@count(way))
+    is_any_kept = match @try_cut(cut, call) {
+      :kept => {
+        should_look_nearby = true
+        true
       }
-      :declined | :rejected => {}
+      :declined if should_look_nearby => {
+        should_look_nearby = false
+        @cut_nearby(lengths, call)
+      }
+      :declined | :rejected => false
     }
 
-    if @counts.sum() < total {
+    if is_any_kept {
       tried = 0
     } else {
-      tried += end - at
-      at = end
+      tried += cut.end - position
+      position = cut.end
     }
   }
 
   if length == 1 { @finished.add(way) }
 }
 
-// Tries the nearby cuts until none can be kept. A way that declines most cuts tends to accept the
-// next one beside its last, perhaps after a cut in another way, and going around every piece to
-// find it again would copy the input for each of them.
-fn Shrinker.cut_nearby(edit self, lengths: [Size], call: fn(Input) -> (Output, Amount)?)
+// Tries the nearby spots until no cut there can be kept, and returns whether any was. A way that
+// declines most cuts tends to accept the next one beside its last, perhaps after a cut in another
+// way, and going around every piece to find it again would copy the input for each of them.
+fn Shrinker.cut_nearby(edit self, lengths: [Length?], call: fn(Input) -> (Output, Amount)?) -> Bool
     fails OutOfCalls {
-  claim @follows(old self, call)
+  claim if succeeds { result == (@judge.counts.sum() < (old @judge).counts.sum()) }
+  claim @judge.has_only_shrunk_since(old @judge, call)
 
-  var next = 0
+  var next = 0, is_any_kept = false
   while next < @nearby.size {
     decreases (
-      @counts.sum(),
+      @judge.counts.sum(),
       @nearby.size - next,
-      max(@counts[@nearby[next].way] - @nearby[next].start, 0),
+      max(@count(@nearby[next].way) - @nearby[next].position, 0),
     )
 
-    cut = @nearby[next]
-    count = @counts[cut.way]
+    spot = @nearby[next]
+    count = @count(spot.way)
 
     // A shorter run waits until the round has tried the longer ones.
-    if cut.length < lengths[cut.way] or cut.length > half(count) {
+    is_too_short = lengths[spot.way] is some(shortest) and spot.length < shortest
+    is_short_enough = half(count) is some(longest) and spot.length <= longest
+    if is_too_short or not is_short_enough {
       next += 1
       continue
     }
 
-    match @cut(cut, call) {
-      :kept => next = 0
+    match @try_cut(spot.cut_among(count), call) {
+      :kept => {
+        is_any_kept = true
+        next = 0
+      }
       :declined => next += 1
       // This piece matters, but the next may not.
-      :rejected if cut.length == 1 and cut.start + 1 < count => @nearby[next].start += 1
+      :rejected if spot.length == 1 and spot.position + 1 < count => @nearby[next].position += 1
       :rejected => _ = @nearby.remove(next)
     }
   }
+
+  is_any_kept
 }
 
-// Tries the latest example without a run of pieces.
-fn Shrinker.cut(edit self, wanted: Cut, call: fn(Input) -> (Output, Amount)?) -> Outcome
+// Has a cut judged, unless it's known to be rejected, and remembers what came of it.
+fn Shrinker.try_cut(edit self, cut: Cut, call: fn(Input) -> (Output, Amount)?) -> Outcome
     fails OutOfCalls {
-  proved require wanted.length <= @counts[wanted.way]
+  proved require 0 <= cut.start < cut.end <= @count(cut.way)
 
-  claim if succeeds { (result == :kept) == (@counts.sum() < (old @counts).sum()) }
+  claim if succeeds {
+    (result == :kept) == (@judge.counts.sum() < (old @judge).counts.sum())
+  }
+
   claim if succeeds and result != :kept { @nearby == old @nearby }
-  claim @follows(old self, call)
+  claim @judge.has_only_shrunk_since(old @judge, call)
 
-  cut = Cut { ..wanted, start: min(wanted.start, @counts[wanted.way] - wanted.length) }
   if @rejected.has(cut) { return :rejected }
 
-  input = @cutters[cut.way].without(@before.input, cut.start, cut.start + cut.length)
-  counts = count_pieces(@cutters, input)
-  if counts.sum() >= @counts.sum() { return :declined }
+  outcome = @judge.try_cut(cut, call)
+  match outcome {
+    :kept => {
+      @finished.clear()
+      @rejected.clear()
+      @nearby.retain(spot => spot.way != cut.way)
+      @nearby.append(spots_beside(cut, @count(cut.way)))
+      @nearby.sort_by(spot => -spot.length)
+    }
+    :declined => {}
+    :rejected => @rejected.add(cut)
+  }
 
-  @rejected.add(cut)  // Keeping the cut clears this again.
-  (first, span) = @sample(input, call) else return :rejected
-  (last, choices) = @find_failure(first, span, call) else return :rejected
-  @before = first
-  @after = last
-  @choices = choices
-  @counts = counts
-  @finished.clear()
-  @rejected.clear()
-  @nearby.retain(other => other.way != cut.way)
-  @nearby.append(cut.neighbors(@counts[cut.way]))
-  @nearby.sort_by(other => -other.length)
-  :kept
+  outcome
 }
 
-// Returns the runs on both sides of the gap that this cut left among `count` pieces, where the
-// first piece follows the last. They start at twice its length, so that a way can speed up again.
-fn Cut.neighbors(self, count: Size) -> List<Cut> {
+// Returns the spots on both sides of the gap that a cut left among `count` pieces, where the first
+// piece follows the last. They start at twice its length, so that a way can speed up again.
+fn spots_beside(cut: Cut, count: Size) -> List<Spot> {
   claim terminates
 
-  var cuts = List<Cut>(), length = 2 * @length
+  var spots = List<Spot>(), length = 2 * (cut.end - cut.start)
   loop {
     decreases length
 
-    after = if @start < count { @start } else { 0 }
-    before = if @start > 0 { max(@start - length, 0) } else { count }
-    cuts.append([Cut { way: @way, start: after, length }, Cut { way: @way, start: before, length }])
-    if length == 1 { return cuts }
+    after = if cut.start < count { cut.start } else { 0 }
+    before = if cut.start > 0 { max(cut.start - length, 0) } else { count }
+    spots.push(Spot { way: cut.way, position: after, length })
+    spots.push(Spot { way: cut.way, position: before, length })
+    if length == 1 { return spots }
     length = length.ceil_div(2)
   }
-}
-
-const max_fresh_tries = 20
-
-// Gives a cut all of its tries, and returns the first that can be kept.
-fn Shrinker.find_failure(
-  edit self,
-  first: Sample<Input, Output>,
-  first_span: Span,
-  call: fn(Input) -> (Output, Amount)?,
-) -> (Sample<Input, Output>, List<Rng>)? fails OutOfCalls {
-  proved require @target.gives(first, first_span, call)
-
-  claim identical(self, Shrinker { ..old self, calls_left: @calls_left, rng: @rng })
-  claim if succeeds and result is some((last, _)) { @target.is_broken_by(first, last, call) }
-
-  if @try_steps(first, first_span, @choices, call) is some(found) { return found }
-  if not @target.steps.any(step => step.is_random()) { return none }
-
-  for _ in 0..max_fresh_tries {
-    fresh = List.filled_by(@target.steps.size, _ => random.new(@rng.next()))
-    if @try_steps(first, first_span, fresh, call) is some(found) { return found }
-  }
-
-  none
-}
-
-// Takes the steps again from `first`. Returns none unless they fail, and no shorter part does.
-fn Shrinker.try_steps(
-  edit self,
-  first: Sample<Input, Output>,
-  first_span: Span,
-  take choices: List<Rng>,
-  call: fn(Input) -> (Output, Amount)?,
-) -> (Sample<Input, Output>, List<Rng>)? fails OutOfCalls {
-  proved require @target.gives(first, first_span, call)
-
-  claim identical(self, Shrinker { ..old self, calls_left: @calls_left })
-  claim if succeeds and result is some((last, _)) { @target.is_broken_by(first, last, call) }
-
-  var last = first, trail = Trail(first_span)
-  for at in 0..@target.steps.size {
-    invariant identical(trail.effects, @target.steps.map(step => step.effect)[..at])
-    invariant identical(trail.spans[0], first_span)
-
-    :changed(input, drawn) = @target.steps[at].apply(last.input, edit choices[at]) else return none
-    choices[at] = drawn
-    (next, span) = try @sample(input, call)
-    last = next
-    if trail.push(@target.steps[at].effect, span) is :broken(found) {
-      if found.start > 0 or at + 1 < @target.steps.size { return none }
-      return (last, choices)
-    }
-  }
-
-  none
-}
-
-// Calls the function. Returns none if it fails, or gives an output that can't be kept.
-fn Shrinker.sample(
-  edit self,
-  take input: Input,
-  call: fn(Input) -> (Output, Amount)?,
-) -> (Sample<Input, Output>, Span)? fails OutOfCalls {
-  claim identical(self, Shrinker { ..old self, calls_left: @calls_left })
-  claim if succeeds and result is some((made, span)) {
-    identical(made.input, old input) and @target.gives(made, span, call)
-  }
-
-  if @calls_left <= 0 { fail OutOfCalls {} }
-  @calls_left -= 1
-  (output, amount) = try call(input)
-  if amount is :undefined and not @target.allows_undefined { return none }
-  (Sample { input, output }, @target.slack.around(amount))
 }

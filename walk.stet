@@ -4,10 +4,11 @@ import ./amount { Amount, Slack }
 import ./compared { Compared, compare }
 import ./cutter { Cutter }
 import ./failures { Example, Failures }
+import ./judge { Target }
 import ./model { is_broken, is_mixed, makes_claim }
 import ./relation { Relation }
 import ./report { ChainCounts, Failure, Report, Sample, Step, Tally }
-import ./shrink { Target, shrink }
+import ./shrink { shrink }
 import ./trail { Break, Finding, Trail }
 
 // The chain that's being run from one of the user's inputs. `path` has the index of each step's
