@@ -2,31 +2,6 @@
 // or a Set, and is false of anything that holds a NaN.
 import type_parts { Array }
 
-// A part with a NaN in a private field isn't the same even as itself, though nothing has touched
-// it. Between two such parts a difference is possible, but not certain. An unshared difference is a
-// certain one that's outside every Frozen.
-internal type Difference = possible | certain | unshared
-
-// Any type that has `==` meets this, with nothing to write. But a record with private fields is
-// only compared by `==`, unless its module lends them with `pub T is Compared { may read }`.
-pub trait Compared: Equal reads {
-  is_same_as(self, other: Self) -> Bool uses nothing { not @differs_from(other, :possible) }
-
-  // Whether any part has a difference of this kind.
-  internal differs_from(self, other: Self, kind: Difference) -> Bool uses nothing {
-    claim if identical(self, other) and kind != :possible { not result }
-
-    wholes_differ(self, other, kind)
-  }
-
-  // Whether `==` is known to agree with `is_same_as`. `seen` names the types already asked.
-  internal has_exact_equality(edit _seen: Set<Text>) -> Bool uses nothing { false }
-}
-
-fn wholes_differ<T: Compared>(a: T, b: T, kind: Difference) -> Bool {
-  not a.is_same_as(b) and (kind == :possible or a.is_same_as(a) or b.is_same_as(b))
-}
-
 // Inputs are different if any part that can be compared is. Otherwise a hidden NaN makes it
 // unclear.
 internal type Likeness = same | different | unclear
@@ -35,9 +10,46 @@ internal fn compare<Input: Compared>(a: Input, b: Input) -> Likeness {
   claim if identical(a, b) { result != :different }
 
   // A Frozen may be far larger than anything that a step touches, so those are left until last.
-  if a.differs_from(b, :unshared) { return :different }
-  if not a.differs_from(b, :possible) { return :same }
-  if a.differs_from(b, :certain) { :different } else { :unclear }
+  if a.differs_from(b, Search { certainty: :certain, reach: :outside_frozen }) { return :different }
+  if not a.differs_from(b, any_difference) { return :same }
+  if a.differs_from(b, Search { certainty: :certain }) { :different } else { :unclear }
+}
+
+// How sure a difference has to be. A part with a NaN in a private field isn't the same even as
+// itself, though nothing has touched it. Between two such parts a difference is only possible.
+internal type Certainty = possible | certain
+
+// Where to look for a difference.
+internal type Reach = outside_frozen | everywhere
+
+internal data Search { certainty: Certainty, reach: Reach = :everywhere }
+
+const any_difference = Search { certainty: :possible }
+
+// Any type that has `==` meets this, with nothing to write. But a record with private fields is
+// only compared by `==`, unless its module lends them with `pub T is Compared { may read }`.
+//
+// A line with functions gives one of the first two, and the other's default follows from it. A type
+// that's compared as one whole, such as a float or a user's own, gives `is_same_as`. A container
+// gives `differs_from`, to pass the search on to its items. Only this package can give that one.
+pub trait Compared: Equal reads {
+  is_same_as(self, other: Self) -> Bool uses nothing { not @differs_from(other, any_difference) }
+
+  // Whether the search finds a difference in any part.
+  internal differs_from(self, other: Self, search: Search) -> Bool uses nothing {
+    claim if identical(self, other) and search.certainty == :certain { not result }
+
+    wholes_differ(self, other, search)
+  }
+
+  // Whether `==` is known to agree with `is_same_as`. `seen` names the types already asked, since a
+  // type may hold itself.
+  internal has_exact_equality(edit _seen: Set<Text>) -> Bool uses nothing { false }
+}
+
+// Values that aren't the same certainly differ, unless neither is even the same as itself.
+fn wholes_differ<T: Compared>(a: T, b: T, search: Search) -> Bool {
+  not a.is_same_as(b) and (search.certainty == :possible or a.is_same_as(a) or b.is_same_as(b))
 }
 
 pub F64 is Compared {
@@ -48,94 +60,98 @@ pub F32 is Compared {
   fn is_same_as(self, other: Self) -> Bool { F64(self).is_same_as(F64(other)) }
 }
 
-pub List<T: Compared> is Compared {
-  fn differs_from(self, other: Self, kind: Difference) -> Bool { items_differ(self, other, kind) }
-  fn has_exact_equality(edit seen: Set<Text>) -> Bool { T.has_exact_equality(edit seen) }
-}
-
-pub Array<T: Compared, n> is Compared {
-  fn differs_from(self, other: Self, kind: Difference) -> Bool { items_differ(self, other, kind) }
-  fn has_exact_equality(edit seen: Set<Text>) -> Bool { T.has_exact_equality(edit seen) }
-}
-
-fn items_differ<T: Compared>(a: [T], b: [T], kind: Difference) -> Bool {
-  if a.size != b.size { return true }
-  for at, item in a {
-    if item.differs_from(b[at], kind) { return true }
+// Whether two containers differ in size, or at any position. Stet has no one way to index them all,
+// so each needs its own line.
+inline fn contents_differ(size: Int, other_size: Int, differ_at: fn(Int) -> Bool) -> Bool {
+  if size != other_size { return true }
+  for at in 0..size {
+    if differ_at(at) { return true }
   }
 
   false
 }
 
-pub Deque<T: Compared> is Compared {
-  fn differs_from(self, other: Self, kind: Difference) -> Bool {
-    if @size != other.size { return true }
-    for at, item in self {
-      if item.differs_from(other[at], kind) { return true }
-    }
+pub List<T: Compared> is Compared {
+  fn differs_from(self, other: Self, search: Search) -> Bool {
+    contents_differ(@size, other.size, at => self[at].differs_from(other[at], search))
+  }
 
-    false
+  fn has_exact_equality(edit seen: Set<Text>) -> Bool { T.has_exact_equality(edit seen) }
+}
+
+pub Array<T: Compared, n> is Compared {
+  fn differs_from(self, other: Self, search: Search) -> Bool {
+    contents_differ(@size, other.size, at => self[at].differs_from(other[at], search))
+  }
+
+  fn has_exact_equality(edit seen: Set<Text>) -> Bool { T.has_exact_equality(edit seen) }
+}
+
+pub Deque<T: Compared> is Compared {
+  fn differs_from(self, other: Self, search: Search) -> Bool {
+    contents_differ(@size, other.size, at => self[at].differs_from(other[at], search))
   }
 }
 
 pub Map<K: Key, V: Compared> is Compared {
-  fn differs_from(self, other: Self, kind: Difference) -> Bool {
-    if @size != other.size { return true }
-    for at in 0..@size {
-      if not are_equal(@key_at(at), other.key_at(at)) { return true }
-      if @value_at(at).differs_from(other.value_at(at), kind) { return true }
-    }
-
-    false
+  fn differs_from(self, other: Self, search: Search) -> Bool {
+    contents_differ(@size, other.size, at => {
+      not equal_skipping_shared(@key_at(at), other.key_at(at))
+        or @value_at(at).differs_from(other.value_at(at), search)
+    })
   }
 }
 
 pub Set<K: Key> is Compared {
-  fn differs_from(self, other: Self, _kind: Difference) -> Bool {
-    if @size != other.size { return true }
-    for at in 0..@size {
-      if not are_equal(@key_at(at), other.key_at(at)) { return true }
-    }
-
-    false
+  fn differs_from(self, other: Self, _search: Search) -> Bool {
+    contents_differ(@size, other.size, at => {
+      not equal_skipping_shared(@key_at(at), other.key_at(at))
+    })
   }
 }
 
 // Only `==` can tell that two Frozens share their value without reading it, so it's used wherever
 // it gives the right answer.
 pub Frozen<T: Compared + Owned> is Compared {
-  fn differs_from(self, other: Self, kind: Difference) -> Bool {
-    if kind == :unshared { return false }
-    if is_equality_exact<T> {
-      if are_equal(self, other) { return false }
-      if kind == :possible or are_equal(self, self) or are_equal(other, other) { return true }
+  fn differs_from(self, other: Self, search: Search) -> Bool {
+    if search.reach == :outside_frozen { return false }
+    if has_exact_equality<T> {
+      if equal_skipping_shared(self, other) { return false }
+
+      // That they aren't equal is enough for a possible difference. It's also a certain one if
+      // either is equal to itself, since that one then hides no NaN.
+      if search.certainty == :possible { return true }
+      if equal_skipping_shared(self, self) or equal_skipping_shared(other, other) { return true }
     }
 
-    @value.differs_from(other.value, kind)
+    // Either `==` can't be trusted, or both hide a NaN, and only the parts beside it can tell.
+    @value.differs_from(other.value, search)
   }
 
   fn has_exact_equality(edit seen: Set<Text>) -> Bool { T.has_exact_equality(edit seen) }
 }
 
-const is_equality_exact<T: Compared>: Bool = ask_equality<T>()
-
-fn ask_equality<T: Compared>() -> Bool {
+// The member's answer for a type, which is worked out once, when the program is built.
+const has_exact_equality<T: Compared>: Bool = {
   var seen = Set<Text>()
   T.has_exact_equality(edit seen)
 }
 
 type Held<T> { value: read T }
 
-// `==` skips a shared Frozen that's a part of something, but reads all of one that stands alone.
-fn are_equal<T: Equal>(a: T, b: T) -> Bool { Held { value: a } == Held { value: b } }
+// Gives the same answer as `a == b`, which would be slow for a large shared value or key. `==`
+// skips a shared Frozen that's a part of something, but reads all of one that stands alone.
+fn equal_skipping_shared<T: Equal>(a: T, b: T) -> Bool { Held { value: a } == Held { value: b } }
 
-// Each block gives every member, so that a line which gives any of them replaces them all.
+// The blocks below repeat each other, because Stet needs one for each shape, and code that goes
+// through parts is for one shape only. Each also gives every member, even where the default would
+// do, so that a line which gives any of them replaces them all.
 every record of Compared is Compared {
-  fn is_same_as(self, other: Self) -> Bool { not @differs_from(other, :possible) }
+  fn is_same_as(self, other: Self) -> Bool { not @differs_from(other, any_difference) }
 
-  fn differs_from(self, other: Self, kind: Difference) -> Bool {
+  fn differs_from(self, other: Self, search: Search) -> Bool {
     for part in Self {
-      if self[part].differs_from(other[part], kind) { return true }
+      if self[part].differs_from(other[part], search) { return true }
     }
 
     false
@@ -154,11 +170,11 @@ every record of Compared is Compared {
 }
 
 every wrapper of Compared is Compared {
-  fn is_same_as(self, other: Self) -> Bool { not @differs_from(other, :possible) }
+  fn is_same_as(self, other: Self) -> Bool { not @differs_from(other, any_difference) }
 
-  fn differs_from(self, other: Self, kind: Difference) -> Bool {
+  fn differs_from(self, other: Self, search: Search) -> Bool {
     for part in Self {
-      if self[part].differs_from(other[part], kind) { return true }
+      if self[part].differs_from(other[part], search) { return true }
     }
 
     false
@@ -175,14 +191,14 @@ every wrapper of Compared is Compared {
 }
 
 every variant of Compared is Compared {
-  fn is_same_as(self, other: Self) -> Bool { not @differs_from(other, :possible) }
+  fn is_same_as(self, other: Self) -> Bool { not @differs_from(other, any_difference) }
 
-  fn differs_from(self, other: Self, kind: Difference) -> Bool {
+  fn differs_from(self, other: Self, search: Search) -> Bool {
     match self {
       for case(values) => {
         case(others) = other else return true
         for part in case {
-          if values[part].differs_from(others[part], kind) { return true }
+          if values[part].differs_from(others[part], search) { return true }
         }
 
         false
@@ -205,6 +221,6 @@ every variant of Compared is Compared {
 // This takes integers, text and the like, and the types that hide their fields.
 every other type is Compared {
   fn is_same_as(self, other: Self) -> Bool { self == other }
-  fn differs_from(self, other: Self, kind: Difference) -> Bool { wholes_differ(self, other, kind) }
+  fn differs_from(self, other: Self, search: Search) -> Bool { wholes_differ(self, other, search) }
   fn has_exact_equality(edit _seen: Set<Text>) -> Bool { true }
 }
