@@ -1,5 +1,5 @@
 // Tells whether a transformation changed an input. `==` can't, since it ignores the order of a Map
-// or a Set, and is false of anything that holds a NaN.
+// or a Set, and is false of anything that holds a NaN. compared_laws.stet has the proofs.
 import type_parts { Array }
 
 // Inputs are different if any part that can be compared is. Otherwise a hidden NaN makes it
