@@ -83,11 +83,11 @@ internal fn Failures.add(
   if @kept.size < @limit {
     @ranks.push(@new_rank(path), is_later)
     @kept[path] = make_example()
-  } else if @ranks.unordered()[0].steps > path.size {
-    last = @ranks.replace_first(@new_rank(path), is_later)
+  } else if @ranks.peek() is some(last) and last.steps > path.size {
+    displaced = @ranks.replace_first(@new_rank(path), is_later)
     @kept[path] = make_example()
-    @kept.swap_remove(last.path)
-    @left_out.put(last.path)
+    @kept.swap_remove(displaced.path)
+    @left_out.put(displaced.path)
   } else {
     // From now on, no failure that's kept has more steps than this one. So it can't come back, and
     // each that's kept has been counted every time.
